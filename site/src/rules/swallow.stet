@@ -1,0 +1,109 @@
+// How the swallow flies. She can be steered but never stopped: she gains speed in a dive, loses
+// some in a climb, and can't turn on the spot.
+import math { tau }
+
+import ./heading { Heading }
+import ./puddle
+import ./space { Point }
+
+// The game moves in fixed steps, so a round goes the same way at any frame rate.
+pub const ticks_a_second = 240
+const tick_seconds = 1.0 / 240.0
+
+// The air that she keeps to, in meters.
+pub const reach = 6.4
+pub const floor = 0.15
+pub const ceiling = 5.7
+
+// Any lower than this, and her wings stir the water.
+pub const skim_height = 0.5
+
+// Speeds are in meters a second.
+const slowest = 2.2
+const cruising = 3.1
+const fastest = 5.5
+const turn_radius = 0.75
+const edge_margin = 0.1
+
+pub type Swallow {
+  pub readonly x: F64,
+  pub readonly y: F64,
+  pub readonly heading: Heading,
+  pub readonly speed: F64,
+  // How far she is through a wingbeat, in radians.
+  wingbeat: F64,
+}
+  claim -reach <= @x <= reach and floor <= @y <= ceiling
+  claim slowest <= @speed <= fastest
+
+pub fn Swallow.new(x: F64, y: F64, heading: Heading) -> Swallow {
+  require -reach <= x <= reach, floor <= y <= ceiling
+
+  Swallow { x, y, heading, speed: cruising, wingbeat: 0.0 }
+}
+
+pub fn Swallow.position(self) -> Point { Point { x: @x, y: @y } }
+
+// How far her wings are open, from 0.5 to 1.
+pub fn Swallow.spread(self) -> F64 { 0.75 + 0.25 * @wingbeat.cos() }
+
+pub fn Swallow.is_skimming(self) -> Bool { @y < skim_height and puddle.is_below(@position()) }
+
+// Flies for one tick, turning toward the heading that's wished for, if there is one.
+pub fn Swallow.fly(edit self, wish: Heading?) {
+  // She can't hover.
+  claim (@x - old @x).abs() >= 0.006 or (@y - old @y).abs() >= 0.006
+
+  // Nor can she jump.
+  claim (@x - old @x).abs() <= 0.025 and (@y - old @y).abs() <= 0.025
+
+  @heading = @next_heading(wish)
+  @change_speed()
+  @move()
+
+  // She beats her wings hard in a climb, and all but glides in a dive.
+  @wingbeat = (@wingbeat + tau * (2.6 + 2.2 * @heading.y) * tick_seconds).floor_mod(tau)
+}
+
+// She turns as wished, unless that would leave her no room to turn from an edge.
+fn Swallow.next_heading(self, wish: Heading?) -> Heading {
+  sharpest = @stride() / turn_radius
+  turn = wish.map(wished => @heading.turn_to(wished)) else 0.0
+  wished = @heading.turned_by(turn.clamp(-sharpest, sharpest))
+  ahead = @position() + Point { x: wished.x, y: wished.y } * @stride()
+
+  (left, right) = room_to_loop(@position(), @heading)
+  (left_ahead, right_ahead) = room_to_loop(ahead, wished)
+  if max(left_ahead, right_ahead) >= min(edge_margin, max(left, right)) { return wished }
+  @heading.turned_by(if left >= right { sharpest } else { -sharpest })
+}
+
+// How far her tightest loop would pass from the nearest edge, to her left and to her right.
+fn room_to_loop(position: Point, heading: Heading) -> (F64, F64) {
+  to_left = Point { x: -heading.y, y: heading.x } * turn_radius
+  (room_around(position + to_left), room_around(position - to_left))
+}
+
+fn room_around(middle: Point) -> F64 {
+  min(reach - middle.x.abs(), min(middle.y - floor, ceiling - middle.y)) - turn_radius
+}
+
+fn Swallow.stride(self) -> F64 { @speed * tick_seconds }
+
+fn Swallow.change_speed(edit self) {
+  gravity = -3.2 * @heading.y
+  effort = 1.6 * (cruising - @speed)
+  @speed = (@speed + (gravity + effort) * tick_seconds).clamp(slowest, fastest)
+}
+
+// If she's set down too near an edge to turn, she glances off it, since to stop would be to hover.
+fn Swallow.move(edit self) {
+  claim (@x - old @x).abs() >= 0.006 or (@y - old @y).abs() >= 0.006
+  claim (@x - old @x).abs() <= 0.025 and (@y - old @y).abs() <= 0.025
+
+  stride = @stride()
+  if (@x + @heading.x * stride).abs() > reach { @heading = @heading.flipped_across() }
+  if not (floor <= @y + @heading.y * stride <= ceiling) { @heading = @heading.flipped_up() }
+  @x += @heading.x * stride
+  @y += @heading.y * stride
+}

@@ -1,0 +1,70 @@
+import ./heading { rightward }
+
+fn after(start: Swallow, wish: Heading?, ticks: Int) -> Swallow {
+  var swallow = start
+  for _ in 0..ticks { swallow.fly(wish) }
+  swallow
+}
+
+test "left alone, she flies straight on at 3.1 m a second" {
+  swallow = after(Swallow(-3.0, 2.0, rightward), none, ticks_a_second)
+  expect swallow.x.is_near(0.1, 1e-9) and swallow.y == 2.0
+}
+
+test "a dive speeds her up, and a climb slows her down" {
+  start = Swallow(0.0, 3.0, rightward)
+  expect after(start, Heading.along(0.0, -1.0), 150).speed > 3.8
+  expect after(start, Heading.along(0.0, 1.0), 150).speed < 2.4
+}
+
+test "turning back takes a loop that's a meter and a half across" {
+  swallow = after(Swallow(0.0, 2.0, rightward), Heading.along(-1.0, 0.0001), 300)
+  expect swallow.heading.x < -0.999 and swallow.y.is_near(3.5, 0.02)
+}
+
+test "she pulls out of a dive into a skim" {
+  swallow = after(Swallow(-3.0, 2.0, rightward), Heading.along(0.0, -1.0), 240)
+  expect swallow.is_skimming() and swallow.heading.y.abs() < 0.1
+}
+
+test "she only skims where she's both low and over the water" {
+  expect Swallow(0.0, 0.49, rightward).is_skimming()
+  expect not Swallow(0.0, 0.51, rightward).is_skimming()
+  expect not Swallow(6.0, 0.2, rightward).is_skimming()
+}
+
+test "however she's steered, she can't linger in one place" (wishes: List<(i8, i8)>) {
+  var swallow = Swallow(0.0, 3.0, rightward)
+  for (x, y) in wishes {
+    start = swallow.position()
+    var farthest = 0.0
+    for _ in 0..ticks_a_second {
+      swallow.fly(Heading.along(F64(x), F64(y)))
+      farthest = max(farthest, (swallow.position() - start).length())
+    }
+
+    expect farthest > 1.0
+  }
+}
+
+test "told to stay on a spot, she circles it" (x: i8, y: u8) {
+  spot = Point { x: F64(x) / 16.0, y: F64(y) / 36.0 - 0.5 }
+  var swallow = Swallow(0.0, 3.0, rightward)
+  var ticks_near = 0
+  for _ in 0..8 * ticks_a_second {
+    swallow.fly(Heading.along(spot.x - swallow.x, spot.y - swallow.y))
+    ticks_near = if (swallow.position() - spot).length() < 0.5 { ticks_near + 1 } else { 0 }
+    expect ticks_near < ticks_a_second * 3 / 4
+  }
+}
+
+test "however she's steered, she turns from the edges smoothly" (wishes: List<(i8, i8)>) {
+  var swallow = Swallow(0.0, 3.0, rightward)
+  for (x, y) in wishes {
+    for _ in 0..ticks_a_second {
+      before = swallow.heading
+      swallow.fly(Heading.along(F64(x), F64(y)))
+      expect before.turn_to(swallow.heading).abs() < 0.031
+    }
+  }
+}
