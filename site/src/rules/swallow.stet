@@ -3,6 +3,7 @@
 import math { tau }
 
 import ./heading { Heading }
+import ./pose { Pose }
 import ./puddle
 import ./space { Point }
 
@@ -44,8 +45,11 @@ pub fn Swallow.new(x: F64, y: F64, heading: Heading) -> Swallow {
 
 pub fn Swallow.position(self) -> Point { Point { x: @x, y: @y } }
 
-// How far her wings are open, from 0.5 to 1.
-pub fn Swallow.spread(self) -> F64 { 0.75 + 0.25 * @wingbeat.cos() }
+pub fn Swallow.pose(self) -> Pose {
+  claim identical(result.position, @position())
+
+  Pose { position: @position(), angle: @heading.angle(), spread: 0.75 + 0.25 * @wingbeat.cos() }
+}
 
 pub fn Swallow.is_skimming(self) -> Bool { @y < skim_height and puddle.is_below(@position()) }
 

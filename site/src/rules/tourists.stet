@@ -1,0 +1,21 @@
+// The people round the puddle, from left to right, and where each holds a lens.
+import ./camera { Camera }
+import ./space { Point }
+
+pub table Tourist | title: Str | x: F64 | height: F64 | z: F64 | wide_span: F64 | close_span: F64 {
+  pip             | "Pip"      | -3.7   | 0.2         | -3.9   | 1.6            | 1.1
+  odile           | "Odile"    | -1.5   | 1.05        | -5.4   | 1.58           | 1.1
+  kenji           | "Kenji"    | 1.5    | 0.75        | -5.4   | 1.48           | 1.1
+  marisol         | "Marisol"  | 3.7    | 0.45        | -3.9   | 1.7            | 1.15
+}
+
+// A wide picture has spare water below the tower's reflection, and a close one has next to none.
+pub type Framing = wide | close
+
+pub fn Tourist.lens(self) -> Point { Point { x: @x, y: @height, z: @z } }
+
+pub fn Tourist.camera(self, framing: Framing) -> Camera {
+  claim identical(result.lens, @lens())
+
+  Camera.framing_tower(@lens(), if framing == :wide { @wide_span } else { @close_span })
+}
