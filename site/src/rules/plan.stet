@@ -1,0 +1,17 @@
+// What's settled before a round begins: the props, how each tourist frames, and who clicks when.
+import ./photo { Photo, most_stars }
+import ./pose { Pose }
+import ./props { Prop }
+import ./tourists { Framing, Tourist }
+
+pub data Click { tick: Int, tourist: Tourist } where tick > 0
+
+pub data Plan { props: List<Prop> = [], zoomed_in: List<Tourist> = [], clicks: List<Click> = [] }
+
+// What a tourist would get by clicking with the bird in this pose.
+pub fn Plan.photo(self, tourist: Tourist, bird: Pose, is_rippled: Bool) -> Photo {
+  framing = if @zoomed_in.has(tourist) { Framing.close } else { Framing.wide }
+  Photo { tourist, framing, props: @props, bird, is_rippled }
+}
+
+pub fn Plan.possible_stars(self) -> Int { @clicks.size * most_stars }

@@ -1,0 +1,95 @@
+// One round of the game: the swallow flies, the water ripples and calms, and the album fills.
+import ./heading { Heading, rightward }
+import ./photo { Photo }
+import ./plan { Click, Plan }
+import ./swallow { Swallow, ticks_a_second }
+import ./tourists { Tourist }
+
+// How long the water takes to calm after a skim.
+pub const ripple_ticks = 5 * ticks_a_second / 2
+
+// The round goes on this long after the last click, so that the last picture can be seen.
+const closing_ticks = 3 * ticks_a_second / 2
+
+pub type Round {
+  pub readonly plan: Plan,
+  pub readonly tick: Int,
+  pub readonly swallow: Swallow,
+  pub readonly ticks_until_calm: Int,
+  pub readonly album: List<Photo>,
+}
+  // There's exactly one picture for each click so far.
+  claim @album.size == @plan.clicks.count(click => click.tick <= @tick)
+  claim 0 <= @ticks_until_calm <= ripple_ticks
+
+pub fn Round.new(plan: Plan) -> Round {
+  claim result.album.is_empty() and not result.is_rippled()
+
+  Round { plan, tick: 0, swallow: Swallow(-5.0, 2.0, rightward), ticks_until_calm: 0, album: [] }
+}
+
+pub fn Round.is_rippled(self) -> Bool { @ticks_until_calm > 0 }
+
+pub fn Round.is_over(self) -> Bool {
+  // No click is left out of the album.
+  claim if result { @album.size == @plan.clicks.size }
+
+  @plan.clicks.all(click => click.tick <= @tick - closing_ticks)
+}
+
+// What a tourist sees at this instant.
+pub fn Round.viewfinder(self, tourist: Tourist) -> Photo {
+  claim result.tourist == tourist and identical(result.camera().lens, tourist.lens())
+  claim identical(result.bird.position, @swallow.position())
+  claim identical(result.props, @plan.props) and result.is_rippled == @is_rippled()
+
+  @plan.photo(tourist, @swallow.pose(), @is_rippled())
+}
+
+// Lets one tick pass.
+pub fn Round.advance(edit self, wish: Heading?) {
+  spec clicking = (old @plan).clicks.filter(click => click.tick == old @tick + 1)
+  claim @tick == old @tick + 1 and identical(@plan, old @plan)
+
+  // Each click adds what's in that tourist's viewfinder, and the earlier pictures stay as they
+  // were.
+  claim identical(@album, old @album + clicking.map(click => @viewfinder(click.tourist)))
+
+  // A skim ripples the water for everyone, and nothing else does.
+  claim if @swallow.is_skimming() {
+    every tourist: Tourist { @viewfinder(tourist).stars() == 0 }
+  }
+
+  claim @ticks_until_calm
+    == if @swallow.is_skimming() { ripple_ticks } else { max(old @ticks_until_calm - 1, 0) }
+
+  @swallow.fly(wish)
+  @ticks_until_calm = if @swallow.is_skimming() {
+    ripple_ticks
+  } else {
+    max(@ticks_until_calm - 1, 0)
+  }
+
+  now = @tick + 1
+  taken = @plan.clicks.filter(click => click.tick == now).map(click => @viewfinder(click.tourist))
+  @album.append(taken)
+  @tick = now
+}
+
+pub fn Round.stars(self) -> Int { @album.sum(photo => photo.stars()) }
+
+// How long until this tourist clicks again, or none if they've finished.
+pub fn Round.seconds_until_click(self, tourist: Tourist) -> F64? {
+  tick =
+    try @clicks_to_come().filter(click => click.tourist == tourist).map(click => click.tick).min()
+  F64(tick - @tick) / F64(ticks_a_second)
+}
+
+// Whoever clicks next. That's more than one tourist if they click together.
+pub fn Round.next_up(self) -> List<Tourist> {
+  clicks = @clicks_to_come()
+  soonest = clicks.map(click => click.tick).min() else return []
+  clicks.filter(click => click.tick == soonest).map(click => click.tourist)
+}
+
+fn Round.clicks_to_come(self) -> List<Click> { @plan.clicks.filter(click => click.tick > @tick) }
