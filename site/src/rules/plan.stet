@@ -8,10 +8,13 @@ pub data Click { tick: Int, tourist: Tourist } where tick > 0
 
 pub data Plan { props: List<Prop> = [], zoomed_in: List<Tourist> = [], clicks: List<Click> = [] }
 
+pub fn Plan.framing(self, tourist: Tourist) -> Framing {
+  if @zoomed_in.has(tourist) { :close } else { :wide }
+}
+
 // What a tourist would get by clicking with the bird in this pose.
 pub fn Plan.photo(self, tourist: Tourist, bird: Pose, is_rippled: Bool) -> Photo {
-  framing = if @zoomed_in.has(tourist) { Framing.close } else { Framing.wide }
-  Photo { tourist, framing, props: @props, bird, is_rippled }
+  Photo { tourist, framing: @framing(tourist), props: @props, bird, is_rippled }
 }
 
 pub fn Plan.possible_stars(self) -> Int { @clicks.size * most_stars }

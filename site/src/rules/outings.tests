@@ -1,0 +1,54 @@
+import random
+
+import ./heading { Heading }
+import ./round { Round }
+import ./sight { direct_hindrance, reflected_hindrance }
+import ./space { tower_top }
+import ./sweet_spots { sweet_spots }
+
+test "no prop hides the tower's tip or its reflection" (outing: Outing, tourist: Tourist) {
+  plan = outing.plan()
+  camera = tourist.camera(plan.framing(tourist))
+  expect direct_hindrance(camera, plan.props, tower_top) is none
+  expect reflected_hindrance(camera, plan.props, false, tower_top) is none
+}
+
+test "everyone gets a turn" (outing: Outing, tourist: Tourist) {
+  expect outing.plan().clicks.any(click => click.tourist == tourist)
+}
+
+fn Round.steer_to(edit self, goal: Point) {
+  @advance(Heading.along(goal.x - @swallow.x, goal.y - @swallow.y))
+}
+
+// Flies to the next click as a player might: off on a detour, and then straight for a sweet spot.
+fn attempt(start: Round, spots: [Point], edit rng: random.Rng) -> Round {
+  detour = Point { x: rng.float() * 12.0 - 6.0, y: 1.0 + rng.float() * 4.0 }
+  goal = rng.choice(spots) else panic("a tourist has no sweet spot")
+  var round = start
+  for _ in 0..rng.below(2 * ticks_a_second) { round.steer_to(detour) }
+  while round.album.size == start.album.size { round.steer_to(goal) }
+  round
+}
+
+fn fly_to_perfect_picture(start: Round, tourist: Tourist, edit rng: random.Rng) -> Round {
+  spots = sweet_spots(start.plan, tourist)
+  for _ in 0..100 {
+    flown = attempt(start, spots, edit rng)
+    if flown.stars() == 3 * flown.album.size and not flown.is_rippled() { return flown }
+  }
+
+  panic("picture {start.album.size + 1} seems to be out of reach")
+}
+
+test "every outing can be flown perfectly" {
+  var rng = random.new(1)
+  for outing in Outing.all {
+    var round = Round(outing.plan())
+    while round.next_up().first() is some(tourist) {
+      round = fly_to_perfect_picture(round, tourist, edit rng)
+    }
+
+    expect round.stars() == outing.plan().possible_stars()
+  }
+}
