@@ -10,7 +10,8 @@ const rim_points = 180
 
 // How far the water reaches in a direction, as a share of the plain oval's reach.
 fn reach(angle: F64) -> F64 {
-  1.0 + 0.03 * (5.0 * angle + 1.6).sin() + 0.015 * (9.0 * angle).sin()
+  // The waves leave a spit of dry ground for each tourist, and the far side is more ragged.
+  0.99 + 0.02 * (12.0 * angle).cos() + 0.025 * (5.0 * angle).sin() * (1.0 + angle.sin())
 }
 
 // Whether there's water straight below a point.

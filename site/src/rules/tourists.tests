@@ -1,3 +1,4 @@
+import ./puddle
 import ./sight { direct_hindrance, reflected_hindrance }
 import ./space { tower_top }
 
@@ -15,4 +16,9 @@ test "nobody is within a meter of anyone else's picture" (one: Tourist, other: T
   for side in [-1.0, 0.0, 1.0] {
     expect not one.camera(:wide).frames(other.lens() + Point { x: side })
   }
+}
+
+test "everyone holds a lens over the water, and keeps their knees dry" (tourist: Tourist) {
+  expect puddle.is_below(tourist.lens())
+  expect not puddle.is_below(tourist.lens() + Point { x: 0.3 * tourist.x.sign() })
 }

@@ -1,0 +1,13 @@
+/* The drawing keeps its shape, and its scenery spills out to fill the rest of the window. */
+.stage {
+  grid-area: stage;
+  container-type: size;
+  display: grid;
+  place-items: center;
+}
+
+svg {
+  grid-area: 1 / 1;
+  width: min(100cqw, 100cqh * 1200 / 820);
+  overflow: visible;
+}
