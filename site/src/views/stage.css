@@ -11,3 +11,5 @@ svg {
   width: min(100cqw, 100cqh * 1200 / 820);
   overflow: visible;
 }
+
+.action { will-change: transform; touch-action: none; cursor: crosshair }

@@ -1,6 +1,10 @@
 // The square as the player sees it, from behind the tourists and above them.
+import ../art/bird { Bird }
 import ../art/ground { Ground }
+import ../art/projection { puddle_outline }
 import ../art/town { Buildings, Sky }
+import ../controls
+import ../game
 import ../rules/camera { Camera, Pixel }
 import ../rules/space { Point }
 
@@ -12,14 +16,48 @@ pub const spectator = Camera {
   height: 820.0,
 }
 
+const view_box = "0 0 {spectator.width} {spectator.height}"
+
+fn follow(event: PointerEvent) {
+  scale = spectator.width / event.width
+  controls.point_at(spectator.point_at(Pixel { x: event.x * scale, y: event.y * scale }, 0.0))
+}
+
+// What moves is in a layer of its own, so the browser needn't paint the town again for each frame.
 pub view Stage() {
   <div class="stage">
-    <svg viewBox="0 0 {spectator.width} {spectator.height}" role="img" aria-label="The square">
-      <Sky camera={spectator} is_mirrored={true}/>
-      <Buildings camera={spectator} is_mirrored={true}/>
-      <Sky camera={spectator}/>
-      <Ground camera={spectator}/>
-      <Buildings camera={spectator}/>
-    </svg>
+    <Backdrop/>
+    <Action/>
   </div>
+}
+
+view Backdrop() {
+  <svg viewBox={view_box} aria-hidden="true">
+    <Sky camera={spectator} is_mirrored={true}/>
+    <Buildings camera={spectator} is_mirrored={true}/>
+    <Sky camera={spectator}/>
+    <Ground camera={spectator}/>
+    <Buildings camera={spectator}/>
+  </svg>
+}
+
+view Action() {
+  live pose = game.round.swallow.pose()
+
+  <svg
+    class="action"
+    viewBox={view_box}
+    role="img"
+    aria-label="The square"
+    on.pointerdown={follow(event)}
+    on.pointermove={follow(event)}
+  >
+    // This catches the pointer wherever the scenery spills over.
+    <rect x="-2000" y="-2000" width="5200" height="4800" fill="transparent"/>
+    <clipPath id="puddle"><path d={puddle_outline(spectator)}/></clipPath>
+    <g clip-path="url(#puddle)" opacity="0.55">
+      <Bird camera={spectator} pose={@pose} is_mirrored={true}/>
+    </g>
+    <Bird camera={spectator} pose={@pose}/>
+  </svg>
 }

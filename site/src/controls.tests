@@ -1,0 +1,59 @@
+import test_tabs { css, open_blank_tab, open_tab, role, wait }
+
+import ./reading { swallow_at }
+
+with test_tabs
+
+test "she flies at the same speed at any frame rate" {
+  for rate in [20, 60, 144] {
+    tab = open_tab("/")
+    tab.set_frame_rate(rate)
+    wait(2s)
+    expect swallow_at(tab).x.is_near(1.2, 0.35) and swallow_at(tab).y.is_near(2.0, 0.01)
+    tab.close()
+  }
+}
+
+test "the arrows and WASD turn her, and she holds her course when they're let go" {
+  for (key, climbs) in [("up", true), ("w", true), ("down", false), ("s", false)] {
+    tab = open_tab("/")
+    tab.key_down(key)
+    wait(200ms)
+    tab.key_up(key)
+    wait(400ms)
+    expect if climbs { swallow_at(tab).y > 2.6 } else { swallow_at(tab).y < 1.4 }
+    expect swallow_at(tab).x > -4.0
+    tab.close()
+  }
+}
+
+test "a browser's own shortcut doesn't steer" {
+  tab = open_tab("/")
+  tab.key_down("ctrl")
+  tab.key_down("s")
+  wait(500ms)
+  expect swallow_at(tab).y.is_near(2.0, 0.01)
+}
+
+test "she flies to the pointer, but can't stop there" {
+  tab = open_tab("/")
+  tab.point_at(role(:img, "The square"), 770.0, 250.0)
+  target = Point { x: 2.0, y: 3.7 }
+  var distances = List<F64>()
+  for _ in 0..80 {
+    wait(40ms)
+    distances.push((swallow_at(tab) - target).length())
+  }
+
+  arrival = distances.find_where(distance => distance < 0.1) else panic("she never got there")
+  expect distances[arrival..].any(distance => distance > 1.0)
+}
+
+test "a finger steers her too" {
+  tab = open_blank_tab()
+  tab.add_touch_screen()
+  tab.visit("/")
+  tab.finger_down(css(".action"), 200.0, 20.0)
+  wait(1s)
+  expect swallow_at(tab).y > 3.5
+}

@@ -1,0 +1,34 @@
+// The game's state, and the loop that keeps it moving.
+import ./controls
+import ./rules/plan { Plan }
+import ./rules/round { Round }
+import ./rules/swallow { ticks_a_second }
+
+const tick_ms = 1000.0 / F64(ticks_a_second)
+
+// A stall counts for no more than this, so that nobody loses a picture to one.
+const longest_frame_ms = 100.0
+
+pub var round = Round(Plan {})
+
+task fly {
+  var last_frame = await Window.next_frame()
+  var owed_ms = 0.0
+  loop {
+    now = await Window.next_frame()
+    owed_ms += min(now - last_frame, longest_frame_ms)
+    last_frame = now
+    while owed_ms >= tick_ms {
+      owed_ms -= tick_ms
+      @round.advance(controls.wish(@round.swallow.position()))
+    }
+  }
+}
+
+// A key that's let go in another window is never reported.
+task notice_leaving {
+  loop {
+    await Window.wait_for(["blur"])
+    controls.let_go()
+  }
+}

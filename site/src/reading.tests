@@ -1,0 +1,19 @@
+// Helpers that read drawings back from the page.
+import test_tabs { BrowserTab, css }
+
+import ./rules/camera { Pixel }
+import ./rules/space { Point }
+
+// Where a drawing has been put. Its transform begins "translate(X Y)".
+pub fn place_of(tab: BrowserTab, selector: Str) -> Pixel {
+  transform = tab.attribute(css(selector), "transform") else panic("{selector} has no transform")
+  (pair, _) = transform.replace("translate(", "").cut(')')
+  [x, y] = pair.split(' ').list().filter_map(word => word.to_float()) else panic("unknown form")
+  Pixel { x, y }
+}
+
+// Where the stage shows the swallow, in meters. It has 85 units to the meter, with y = 3.7 at 250.
+pub fn swallow_at(tab: BrowserTab) -> Point {
+  place = place_of(tab, ".action > .bird")
+  Point { x: (place.x - 600.0) / 85.0, y: 3.7 - (place.y - 250.0) / 85.0 }
+}
