@@ -1,7 +1,10 @@
 import ./art/bird
+import ./art/picture
 import ./art/town
 import ./controls
+import ./rules/tourists { Tourist }
 import ./views/stage { Stage }
+import ./views/viewfinder { Viewfinder }
 
 view Page() {
   <main
@@ -10,8 +13,9 @@ view Page() {
     on.keyup={controls.release(event)}
   >
     <svg class="drawings" aria-hidden="true">
-      <defs><town.Drawings/><bird.Drawings/></defs>
+      <defs><town.Drawings/><bird.Drawings/><picture.Drawings/></defs>
     </svg>
     <Stage/>
+    for tourist in Tourist.all { <Viewfinder tourist={tourist}/> }
   </main>
 }

@@ -39,9 +39,12 @@ test "she flies to the pointer, but can't stop there" {
   tab = open_tab("/")
   tab.point_at(role(:img, "The square"), 770.0, 250.0)
   target = Point { x: 2.0, y: 3.7 }
+
+  // It's 7.2 m away, which is over two seconds' flight.
+  wait(2100ms)
   var distances = List<F64>()
-  for _ in 0..80 {
-    wait(40ms)
+  for _ in 0..24 {
+    wait(50ms)
     distances.push((swallow_at(tab) - target).length())
   }
 

@@ -10,11 +10,11 @@ fn centimeters(corner: Point) -> Text {
 }
 
 const wing = "M10 2Q11.5 8 {centimeters(wrist)}Q7 17.5 {centimeters(wing_bend)}"
-  + "Q-5 24.5 {centimeters(wingtip)}Q-3 19 0 12Q-1 6 -4 2z"
+  + "Q-5 24.5 {centimeters(wingtip)}Q-5 19 -3 12Q-3.5 6 -7 2z"
 
 const half_body =
-  "M{centimeters(beak)}L17.5 1.5Q15 5 10 4.5Q2 5.5 -8 2.4Q-16 4.5 {centimeters(tail_tip)}"
-    + "Q-18 3 -14 0z"
+  "M{centimeters(beak)}L17.5 1.5Q15 5 10 4.5Q2 6 -8 3.2Q-16 5.5 {centimeters(tail_tip)}"
+    + "Q-19 2.6 -16 0z"
 
 pub view Drawings() {
   <g id="wings" class="feathers">
@@ -24,7 +24,7 @@ pub view Drawings() {
   <g id="body">
     <path class="feathers" d={half_body}/>
     <path class="feathers" d={half_body} transform="scale(1 -1)"/>
-    <path class="spine" d="M-14 0H19"/>
+    <path class="spine" d="M-16 0H19"/>
     <path class="belly" d="M9 -3Q0 -4.4 -11 0Q0 4.4 9 3z"/>
     <ellipse class="throat" cx="14" rx="3.4" ry="2.8"/>
   </g>

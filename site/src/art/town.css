@@ -1,6 +1,7 @@
 .sky-low { stop-color: var(--sky-low) }
 .sky-middle { stop-color: var(--sky-middle) }
 .sky-high { stop-color: var(--sky-high) }
+.zenith { stop-color: color-mix(in oklab, var(--sky-high), #3558c0 35%) }
 .sun { fill: var(--sun); transform: var(--sun-place) }
 .clouds { fill: var(--cloud); opacity: 0.65 }
 .hills { fill: color-mix(in oklab, var(--haze), var(--sky-middle) 55%) }

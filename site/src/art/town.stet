@@ -69,10 +69,11 @@ pub view Drawings() {
 }
 
 view SkyDrawing() {
-  <linearGradient id="daylight" gradientUnits="userSpaceOnUse" x1="0" y1="0" x2="0" y2="-5200">
-    <stop offset="0.12" class="sky-low"/>
-    <stop offset="0.34" class="sky-middle"/>
-    <stop offset="1" class="sky-high"/>
+  <linearGradient id="daylight" gradientUnits="userSpaceOnUse" x1="0" y1="0" x2="0" y2="-10000">
+    <stop offset="0.06" class="sky-low"/>
+    <stop offset="0.18" class="sky-middle"/>
+    <stop offset="0.52" class="sky-high"/>
+    <stop offset="1" class="zenith"/>
   </linearGradient>
   <path
     id="cloud"
@@ -92,6 +93,9 @@ view SkyDrawing() {
       <use href="#cloud" transform="translate(4100 -1850) scale(-1.2 1.2)"/>
       <use href="#cloud" transform="translate(-2300 -3300) scale(1.7)"/>
       <use href="#cloud" transform="translate(2900 -4000) scale(-2 2)"/>
+      <use href="#cloud" transform="translate(-2600 -5600) scale(-2.2 2.2)" opacity="0.55"/>
+      <use href="#cloud" transform="translate(1900 -6900) scale(2.8)" opacity="0.4"/>
+      <use href="#cloud" transform="translate(-1700 -8700) scale(3.2)" opacity="0.3"/>
     </g>
     <path
       class="hills"

@@ -1,0 +1,39 @@
+// A photograph, drawn through its own camera. Viewfinders and the album both use this.
+import ../rules/camera { Camera, photo_height, photo_width }
+import ../rules/photo { Photo }
+import ../words
+import ./bird { Bird }
+import ./ground { Ground }
+import ./town { Buildings, Sky }
+
+// The reflection is drawn first, and shows through the hole in the ground. Then come the real
+// things, from the farthest to the nearest.
+pub view Picture(photo: Photo) {
+  live viewer = photo.camera()
+
+  <svg
+    class="picture"
+    viewBox="0 0 {photo_width} {photo_height}"
+    role="img"
+    aria-label="{photo.tourist.title}'s view: {words.verdict(photo)}"
+  >
+    <Sky camera={@viewer} is_mirrored={true}/>
+    <g class.rippled={photo.is_rippled}>
+      <Buildings camera={@viewer} is_mirrored={true}/>
+      <g class.scattered={photo.is_rippled}>
+        <Bird camera={@viewer} pose={photo.bird} is_mirrored={true}/>
+      </g>
+    </g>
+    <Sky camera={@viewer}/>
+    <Ground camera={@viewer}/>
+    <Buildings camera={@viewer}/>
+    <Bird camera={@viewer} pose={photo.bird}/>
+  </svg>
+}
+
+pub view Drawings() {
+  <filter id="ripples" filterUnits="userSpaceOnUse" x="-20" y="60" width="240" height="260">
+    <feTurbulence type="fractalNoise" baseFrequency="0.012 0.22" numOctaves="1" seed="4"/>
+    <feDisplacementMap in="SourceGraphic" scale="46" xChannelSelector="R" yChannelSelector="G"/>
+  </filter>
+}
