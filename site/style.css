@@ -24,13 +24,42 @@
   --paving: #a3879a; --water: #58b0f0;
 }
 
+.at-morning {
+  --sky-low: #fdf4dc; --sky-middle: #c5e6f2; --sky-high: #86c4f0;
+  --sun: #fffbe6; --sun-place: translate(-3300px, -2000px); --cloud: #ffffff;
+  --haze: #cfdde0; --window: #93a9ba; --belfry: #46506e;
+  --paving: #b5a79c; --water: #3fa6e8;
+}
+
+.at-noon {
+  --sky-low: #eef3ea; --sky-middle: #bfd8d6; --sky-high: #8db9cf;
+  --sun: #ffffff; --sun-place: translate(1300px, -5400px); --cloud: #f6f9fa;
+  --haze: #b7c8ca; --window: #82989f; --belfry: #3d4c5c;
+  --paving: #86949e; --water: #3d9fc0;
+}
+
+.at-evening {
+  --sky-low: #ffe08a; --sky-middle: #ffb070; --sky-high: #e394a8;
+  --sun: #fff3c0; --sun-place: translate(2300px, -1050px); --cloud: #ffe6c4;
+  --haze: #e09a78; --window: #a9665f; --belfry: #5e3448;
+  --paving: #a5726c; --water: #b48ae0;
+}
+
+.at-dusk {
+  --sky-low: #f7b08c; --sky-middle: #ae8cca; --sky-high: #7c88dc;
+  --sun: #fff8e8; --sun-place: translate(3000px, -1800px) scale(0.55); --cloud: #cdb2e4;
+  --haze: #5c58a4; --window: #ffdc94; --belfry: #ffcf70;
+  --paving: #6f69a4; --water: #7fa8f8;
+}
+
 .game {
   position: relative;
   display: grid;
-  --viewfinder: min(15vw, (100dvh - 7.5rem) / 4.1);
+  --viewfinder: min(15vw, (100dvh - 6.5rem) / 4.2);
   grid-template:
     "odile stage kenji" minmax(0, 1fr)
     "pip stage marisol" minmax(0, 1fr)
+    "bar bar bar" auto
     / var(--viewfinder) minmax(0, 1fr) var(--viewfinder);
   padding-inline: 12px;
   height: 100dvh;

@@ -2,13 +2,15 @@ import ./art/bird
 import ./art/picture
 import ./art/town
 import ./controls
+import ./game
 import ./rules/tourists { Tourist }
+import ./views/bar { Bar }
 import ./views/stage { Stage }
 import ./views/viewfinder { Viewfinder }
 
 view Page() {
   <main
-    class="game light at-dawn"
+    class="game light at-{game.outing.name}"
     on.keydown={controls.press(event)}
     on.keyup={controls.release(event)}
   >
@@ -17,5 +19,6 @@ view Page() {
     </svg>
     <Stage/>
     for tourist in Tourist.all { <Viewfinder tourist={tourist}/> }
+    <Bar/>
   </main>
 }

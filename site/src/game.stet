@@ -1,6 +1,6 @@
 // The game's state, and the loop that keeps it moving.
 import ./controls
-import ./rules/plan { Plan }
+import ./rules/outings { Outing }
 import ./rules/round { Round }
 import ./rules/swallow { ticks_a_second }
 
@@ -9,7 +9,15 @@ const tick_ms = 1000.0 / F64(ticks_a_second)
 // A stall counts for no more than this, so that nobody loses a picture to one.
 const longest_frame_ms = 100.0
 
-pub var round = Round(Plan {})
+pub var outing = Outing.dawn
+pub var round = Round(Outing.dawn.plan())
+
+pub live plan = @outing.plan()
+
+pub fn choose(chosen: Outing) {
+  @outing = chosen
+  @round = Round(@plan)
+}
 
 task fly {
   var last_frame = await Window.next_frame()

@@ -4,6 +4,7 @@ import ../rules/photo { Photo }
 import ../words
 import ./bird { Bird }
 import ./ground { Ground }
+import ./props { Props }
 import ./town { Buildings, Sky }
 
 // The reflection is drawn first, and shows through the hole in the ground. Then come the real
@@ -23,11 +24,13 @@ pub view Picture(photo: Photo) {
       <g class.scattered={photo.is_rippled}>
         <Bird camera={@viewer} pose={photo.bird} is_mirrored={true}/>
       </g>
+      <Props camera={@viewer} all={photo.props} is_mirrored={true}/>
     </g>
     <Sky camera={@viewer}/>
     <Ground camera={@viewer}/>
     <Buildings camera={@viewer}/>
     <Bird camera={@viewer} pose={photo.bird}/>
+    <Props camera={@viewer} all={photo.props}/>
   </svg>
 }
 

@@ -1,12 +1,15 @@
 // The square as the player sees it, from behind the tourists and above them.
 import ../art/bird { Bird }
 import ../art/ground { Ground }
+import ../art/people { Person }
 import ../art/projection { puddle_outline }
+import ../art/props { Props }
 import ../art/town { Buildings, Sky }
 import ../controls
 import ../game
 import ../rules/camera { Camera, Pixel }
 import ../rules/space { Point }
+import ../rules/tourists { Tourist }
 
 pub const spectator = Camera {
   lens: Point { y: 3.7, z: -14.0 },
@@ -35,6 +38,7 @@ view Backdrop() {
   <svg viewBox={view_box} aria-hidden="true">
     <Sky camera={spectator} is_mirrored={true}/>
     <Buildings camera={spectator} is_mirrored={true}/>
+    <Props camera={spectator} all={game.plan.props} is_mirrored={true}/>
     <Sky camera={spectator}/>
     <Ground camera={spectator}/>
     <Buildings camera={spectator}/>
@@ -59,5 +63,9 @@ view Action() {
       <Bird camera={spectator} pose={@pose} is_mirrored={true}/>
     </g>
     <Bird camera={spectator} pose={@pose}/>
+    <Props camera={spectator} all={game.plan.props}/>
+    // The player can always see her, even behind a prop.
+    <g opacity="0.6"><Bird camera={spectator} pose={@pose}/></g>
+    for tourist in Tourist.all { <Person camera={spectator} tourist={tourist}/> }
   </svg>
 }
