@@ -5,13 +5,23 @@ import ./controls
 import ./game
 import ./rules/tourists { Tourist }
 import ./views/bar { Bar }
+import ./views/paused { Paused }
 import ./views/stage { Stage }
 import ./views/viewfinder { Viewfinder }
+
+fn press(event: KeyEvent) {
+  if game.phase == :flying and event.key is "Escape" | "p" | "P" and not event.repeat {
+    event.prevent_default()
+    game.pause()
+  } else {
+    controls.press(event)
+  }
+}
 
 view Page() {
   <main
     class="game light at-{game.outing.name}"
-    on.keydown={controls.press(event)}
+    on.keydown={press(event)}
     on.keyup={controls.release(event)}
   >
     <svg class="drawings" aria-hidden="true">
@@ -20,5 +30,6 @@ view Page() {
     <Stage/>
     for tourist in Tourist.all { <Viewfinder tourist={tourist}/> }
     <Bar/>
+    if game.phase == :paused { <Paused/> }
   </main>
 }

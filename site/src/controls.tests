@@ -1,6 +1,6 @@
 import test_tabs { css, open_blank_tab, open_tab, role, wait }
 
-import ./reading { swallow_at }
+import ./helpers { swallow_at }
 
 with test_tabs
 

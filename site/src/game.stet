@@ -1,6 +1,7 @@
 // The game's state, and the loop that keeps it moving.
 import ./controls
 import ./rules/outings { Outing }
+import ./rules/plan { Plan }
 import ./rules/round { Round }
 import ./rules/swallow { ticks_a_second }
 
@@ -9,17 +10,43 @@ const tick_ms = 1000.0 / F64(ticks_a_second)
 // A stall counts for no more than this, so that nobody loses a picture to one.
 const longest_frame_ms = 100.0
 
+// While she warms up, the viewfinders work but nobody clicks.
+pub type Phase = warming_up | flying | paused | finished
+
+pub var phase = Phase.warming_up
 pub var outing = Outing.dawn
-pub var round = Round(Outing.dawn.plan())
+pub var round = warm_up(Outing.dawn)
 
 pub live plan = @outing.plan()
+pub live next_click = @round.next_click_tick()
+pub live next_up = @round.next_up()
+
+fn warm_up(at: Outing) -> Round { Round(Plan { ..at.plan(), clicks: [] }) }
 
 pub fn choose(chosen: Outing) {
   @outing = chosen
+  @round = warm_up(chosen)
+  @phase = :warming_up
+}
+
+pub fn start() {
+  controls.let_go()
   @round = Round(@plan)
+  @phase = :flying
+}
+
+pub fn pause() {
+  controls.let_go()
+  if @phase == :flying { @phase = :paused }
+}
+
+pub fn resume() {
+  if @phase == :paused { @phase = :flying }
 }
 
 task fly {
+  run while @phase is :warming_up | :flying
+
   var last_frame = await Window.next_frame()
   var owed_ms = 0.0
   loop {
@@ -30,13 +57,15 @@ task fly {
       owed_ms -= tick_ms
       @round.advance(controls.wish(@round.swallow.position()))
     }
+
+    if @phase == :flying and @round.is_over() { @phase = :finished }
   }
 }
 
-// A key that's let go in another window is never reported.
+// The round waits while the player is in another window, where a key that's let go isn't reported.
 task notice_leaving {
   loop {
     await Window.wait_for(["blur"])
-    controls.let_go()
+    pause()
   }
 }

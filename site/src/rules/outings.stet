@@ -54,11 +54,13 @@ fn noon() -> Plan {
 
 // Kenji has no turn of his own here, and clicks along with three of the others'.
 fn evening() -> Plan {
+  gap = 3.8
+  others = in_turn(gap, [:pip, :odile, :marisol, :odile, :marisol, :pip, :odile])
+  kenji = [1, 4, 6].map(turn => click(gap, turn, :kenji))
   Plan {
     props: [prop(:banner, Point { y: 1.42, z: -2.2 }, 2.8, 0.72)],
     zoomed_in: [:odile],
-    clicks: in_turn(3.8, [:pip, :odile, :marisol, :odile, :marisol, :pip, :odile])
-      + [1, 4, 6].map(turn => click(3.8, turn, :kenji)),
+    clicks: (others + kenji).sorted_by(each => each.tick),
   }
 }
 

@@ -13,6 +13,12 @@ test "no prop hides the tower's tip or its reflection" (outing: Outing, tourist:
   expect reflected_hindrance(camera, plan.props, false, tower_top) is none
 }
 
+// The page pairs each click with the picture that has the same place in the album.
+test "the clicks are listed in order" (outing: Outing) {
+  ticks = outing.plan().clicks.map(click => click.tick)
+  expect ticks == ticks.sorted()
+}
+
 test "everyone gets a turn" (outing: Outing, tourist: Tourist) {
   expect outing.plan().clicks.any(click => click.tourist == tourist)
 }

@@ -87,9 +87,10 @@ pub fn Round.seconds_until_click(self, tourist: Tourist) -> F64? {
 
 // Whoever clicks next. That's more than one tourist if they click together.
 pub fn Round.next_up(self) -> List<Tourist> {
-  clicks = @clicks_to_come()
-  soonest = clicks.map(click => click.tick).min() else return []
-  clicks.filter(click => click.tick == soonest).map(click => click.tourist)
+  soonest = @next_click_tick() else return []
+  @plan.clicks.filter(click => click.tick == soonest).map(click => click.tourist)
 }
+
+pub fn Round.next_click_tick(self) -> Int? { @clicks_to_come().map(click => click.tick).min() }
 
 fn Round.clicks_to_come(self) -> List<Click> { @plan.clicks.filter(click => click.tick > @tick) }

@@ -31,3 +31,29 @@
 .outing small { color: inherit }
 .outing:hover { filter: brightness(1.08) }
 .outing[aria-pressed="true"] { box-shadow: 0 0 0 2px var(--ink), 0 0 0 4px var(--paper) }
+
+.start { flex: none; height: 3.2rem; padding-inline: 1.8rem; font-size: 1.15rem }
+
+.film { display: flex; gap: 4px; min-width: 0; margin: 0; padding: 0; list-style: none }
+
+.film li {
+  display: grid;
+  flex: 0 1 4.2rem;
+  grid-template-rows: 1fr 1fr;
+  place-items: center;
+  width: 4.2rem;
+  min-width: 0;
+  height: 3.1rem;
+  margin: 0;
+  border-top: 3px solid var(--own);
+  border-radius: 5px;
+  background: #ffffff14;
+  font-size: 0.8rem;
+  transition: background 0.2s;
+}
+
+.film .next { background: color-mix(in oklab, var(--own), var(--ink) 35%) }
+.total { margin: 0; color: var(--gold); font-size: 1.2rem; font-weight: 700; white-space: nowrap }
+
+.tool { display: grid; flex: none; place-content: center; width: 2.5rem; height: 2.5rem; border-radius: 50%; background: #ffffff1c; color: inherit }
+.tool:hover { background: #ffffff38 }

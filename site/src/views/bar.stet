@@ -1,9 +1,34 @@
-// The strip along the bottom, where an outing is chosen.
+// The strip along the bottom. It offers the outings, and during one it lists the clicks in order.
+import icons { Icon }
+
 import ../game
 import ../rules/outings { Outing }
+import ./stars { Stars }
 
 pub view Bar() {
-  <footer class="bar"><Outings/></footer>
+  <footer class="bar">
+    if game.phase == :warming_up {
+      <Outings/>
+      <button class="primary start" autofocus on.click={game.start()}>"Take off"</button>
+    } else {
+      <Film/>
+      <p class="total" role="status">"★ {game.round.stars()} of {game.plan.possible_stars()}"</p>
+      <button class="plain tool" aria-label="Pause" title="Pause (P)" on.click={game.pause()}>
+        <Icon name={icons.pause}/>
+      </button>
+    }
+  </footer>
+}
+
+view Film() {
+  <ol class="film" aria-label="The clicks, in order">
+    for i, click in game.plan.clicks key i {
+      <li class={click.tourist.name} class.next={game.next_click == click.tick}>
+        <b>{click.tourist.title}</b>
+        if game.round.album.get(i) is some(photo) { <Stars count={photo.stars()}/> }
+      </li>
+    }
+  </ol>
 }
 
 view Outings() {

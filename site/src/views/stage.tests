@@ -1,6 +1,6 @@
 import test_tabs { css, open_tab }
 
-import ../reading { place_of }
+import ../helpers { place_of }
 
 with test_tabs
 

@@ -1,6 +1,7 @@
 .viewfinder { z-index: 1; margin: 0; min-width: 0; container-type: inline-size; pointer-events: none }
 
 .body {
+  position: relative;
   padding: 0 5cqw;
   border-top: 4px solid var(--own);
   border-radius: 8cqw;
@@ -18,3 +19,8 @@ p { margin: 0; line-height: 1.85; white-space: nowrap }
 .verdict { text-align: center }
 .perfect .body { box-shadow: 0 0 0 3px var(--gold), 0 0 26px 6px var(--gold) }
 .perfect .verdict { color: var(--gold) }
+.next:not(.perfect) .body { box-shadow: 0 0 0 3px var(--own), 0 6px 18px #1d224055 }
+
+.flash { position: absolute; inset: 0; background: white; animation: fade 0.45s ease-out both }
+@keyframes fade { from { opacity: 0.9 } to { opacity: 0 } }
+@media (prefers-reduced-motion: reduce) { .flash { visibility: hidden } }

@@ -1,6 +1,6 @@
 import test_tabs { css, open_tab, wait }
 
-import ../reading { place_of, swallow_at }
+import ../helpers { place_of, swallow_at }
 
 with test_tabs
 

@@ -1,5 +1,5 @@
-// Helpers that read drawings back from the page.
-import test_tabs { BrowserTab, css }
+// Helpers that the page tests share.
+import test_tabs { BrowserTab, css, open_tab }
 
 import ./rules/camera { Pixel }
 import ./rules/space { Point }
@@ -16,4 +16,13 @@ pub fn place_of(tab: BrowserTab, selector: Str) -> Pixel {
 pub fn swallow_at(tab: BrowserTab) -> Point {
   place = place_of(tab, ".action > .bird")
   Point { x: (place.x - 600.0) / 85.0, y: 3.7 - (place.y - 250.0) / 85.0 }
+}
+
+// Opens the page and starts an outing. She sets off to the right from (-5, 2), at 3.1 m a second.
+pub fn take_off(outing: Str = "First light", frame_rate: Int = 20) -> BrowserTab {
+  tab = open_tab("/")
+  tab.set_frame_rate(frame_rate)
+  tab.click(outing)
+  tab.click("Take off")
+  tab
 }

@@ -1,0 +1,15 @@
+import widgets/dialog
+
+import ../game
+
+pub view Paused() {
+  <dialog.Dialog aria-label="Paused" on.close={game.resume()}>
+    <h2>"Everyone holds still"</h2>
+    <p>{game.outing.advice}</p>
+    <footer class="row">
+      <button class="ghost" on.click={game.choose(game.outing)}>"Back to the square"</button>
+      <button on.click={game.start()}>"Start over"</button>
+      <button class="primary" autofocus on.click={game.resume()}>"Keep flying"</button>
+    </footer>
+  </dialog.Dialog>
+}

@@ -1,0 +1,8 @@
+import ../rules/photo { most_stars }
+
+pub view Stars(count: Int) {
+  <span class="stars" role="img" aria-label={count.with_noun("star", "stars")}>
+    <span class="earned">{"★".repeat(count)}</span>
+    {"☆".repeat(most_stars - count)}
+  </span>
+}
