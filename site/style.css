@@ -10,6 +10,8 @@
   --gold: #ffd35c;
 }
 
+h1, h2 { font-family: var(--font-heading) }
+
 /* Each tourist's color marks their coat, their viewfinder and their sweet spots. */
 .pip { --own: #f0a000; --skin: #f3c39e }
 .odile { --own: #d83a76; --skin: #f0cdb8 }

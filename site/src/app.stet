@@ -4,6 +4,7 @@ import ./art/town
 import ./controls
 import ./game
 import ./rules/tourists { Tourist }
+import ./views/album { Album }
 import ./views/bar { Bar }
 import ./views/paused { Paused }
 import ./views/stage { Stage }
@@ -31,5 +32,6 @@ view Page() {
     for tourist in Tourist.all { <Viewfinder tourist={tourist}/> }
     <Bar/>
     if game.phase == :paused { <Paused/> }
+    if game.phase == :finished { <Album/> }
   </main>
 }

@@ -4,6 +4,7 @@ import ./rules/outings { Outing }
 import ./rules/plan { Plan }
 import ./rules/round { Round }
 import ./rules/swallow { ticks_a_second }
+import ./rules/wake { Wake }
 
 const tick_ms = 1000.0 / F64(ticks_a_second)
 
@@ -16,6 +17,7 @@ pub type Phase = warming_up | flying | paused | finished
 pub var phase = Phase.warming_up
 pub var outing = Outing.dawn
 pub var round = warm_up(Outing.dawn)
+pub var wake = Wake()
 
 pub live plan = @outing.plan()
 pub live next_click = @round.next_click_tick()
@@ -26,12 +28,14 @@ fn warm_up(at: Outing) -> Round { Round(Plan { ..at.plan(), clicks: [] }) }
 pub fn choose(chosen: Outing) {
   @outing = chosen
   @round = warm_up(chosen)
+  @wake = Wake()
   @phase = :warming_up
 }
 
 pub fn start() {
   controls.let_go()
   @round = Round(@plan)
+  @wake = Wake()
   @phase = :flying
 }
 
@@ -42,6 +46,11 @@ pub fn pause() {
 
 pub fn resume() {
   if @phase == :paused { @phase = :flying }
+}
+
+fn tick() {
+  @round.advance(controls.wish(@round.swallow.position()))
+  @wake.follow(@round.swallow, @round.tick)
 }
 
 task fly {
@@ -55,7 +64,7 @@ task fly {
     last_frame = now
     while owed_ms >= tick_ms {
       owed_ms -= tick_ms
-      @round.advance(controls.wish(@round.swallow.position()))
+      tick()
     }
 
     if @phase == :flying and @round.is_over() { @phase = :finished }

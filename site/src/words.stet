@@ -1,13 +1,48 @@
-// What the page says about a photograph.
+// What the page says about the photographs.
 import ./rules/photo { Photo }
+import ./rules/sight { Hindrance }
 
 pub fn verdict(photo: Photo) -> Text {
   if photo.is_rippled { return "Ripples" }
   match photo.grade() {
     :only_in_the_reflection => "Only in the reflection"
     :glimpse => "A glimpse"
+    :feather => "A feather"
     :seen_twice => "Seen twice"
     :only_in_the_sky => "Only in the sky"
     :no_bird => "No bird"
   }
+}
+
+pub fn explanation(photo: Photo) -> Text {
+  match (photo.water(), photo.sky()) {
+    (:absent(why), _) => why_missing("her reflection", why)
+    (_, :whole) => "She showed in the sky as well as the water."
+    (_, :partly(_)) => "A little of her showed in the sky as well."
+    (:partly(why), _) => why_missing("part of her reflection", why)
+    (_, :absent(:behind(prop))) => "She hid behind the {prop.name}, and the water gave her away."
+    (_, :absent(_)) => "She passed above the frame, and the water caught her."
+  }
+}
+
+fn why_missing(what: Str, why: Hindrance) -> Text {
+  match why {
+    :out_of_frame => "The frame left out {what}."
+    :behind(prop) => "The {prop.name} hid {what}."
+    :dry_ground => "There was no water for {what}."
+    :ripples => "She skimmed the puddle, and it hadn't calmed."
+  }
+}
+
+// What's written under the album's title.
+pub fn review(perfect: Int, pictures: Int) -> Text {
+  if perfect == pictures {
+    return "Not one of them saw a bird, and every one of them has her."
+  }
+
+  if perfect == 0 {
+    return "None has her only in the reflection. The captions say why."
+  }
+
+  "{perfect} of {pictures} {if perfect == 1 { "has" } else { "have" }} her only in the reflection."
 }

@@ -18,8 +18,8 @@ pub view Picture(photo: Photo) {
     role="img"
     aria-label="{photo.tourist.title}'s view: {words.verdict(photo)}"
   >
-    <Sky camera={@viewer} is_mirrored={true}/>
     <g class.rippled={photo.is_rippled}>
+      <Sky camera={@viewer} is_mirrored={true}/>
       <Buildings camera={@viewer} is_mirrored={true}/>
       <g class.scattered={photo.is_rippled}>
         <Bird camera={@viewer} pose={photo.bird} is_mirrored={true}/>
@@ -35,7 +35,7 @@ pub view Picture(photo: Photo) {
 }
 
 pub view Drawings() {
-  <filter id="ripples" filterUnits="userSpaceOnUse" x="-20" y="60" width="240" height="260">
+  <filter id="ripples" filterUnits="userSpaceOnUse" x="-30" y="50" width="260" height="280">
     <feTurbulence type="fractalNoise" baseFrequency="0.012 0.22" numOctaves="1" seed="4"/>
     <feDisplacementMap in="SourceGraphic" scale="46" xChannelSelector="R" yChannelSelector="G"/>
   </filter>

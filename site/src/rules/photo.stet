@@ -22,6 +22,7 @@ pub type Showing = whole | partly(Hindrance) | absent(Hindrance)
 pub table Grade          | stars: Int {
   only_in_the_reflection | 3
   glimpse                | 2
+  feather                | 1
   seen_twice             | 1
   only_in_the_sky        | 0
   no_bird                | 0
@@ -60,15 +61,19 @@ fn showing(hindrances: [Hindrance?]) -> Showing {
   if hindrances.any(hindrance => hindrance is none) { :partly(first) } else { :absent(first) }
 }
 
-table grade_of(water: Showing, sky: Showing) -> Grade {
-  :absent(_) | :absent(_) => :no_bird
-  :absent(_) | _          => :only_in_the_sky
-  :whole     | :absent(_) => :only_in_the_reflection
-  :partly(_) | :absent(_) => :glimpse
-  _          | _          => :seen_twice
+table grade_of(water: Showing, sky: Showing, reflects_her_middle: Bool) -> Grade {
+  :absent(_) | :absent(_) | _     => :no_bird
+  :absent(_) | _          | _     => :only_in_the_sky
+  :whole     | :absent(_) | _     => :only_in_the_reflection
+  :partly(_) | :absent(_) | true  => :glimpse
+  :partly(_) | :absent(_) | false => :feather
+  _          | _          | _     => :seen_twice
 }
 
-pub fn Photo.grade(self) -> Grade { grade_of(@water(), @sky()) }
+pub fn Photo.grade(self) -> Grade {
+  middle = reflected_hindrance(@camera(), @props, @is_rippled, @bird.position)
+  grade_of(@water(), @sky(), middle is none)
+}
 
 pub fn Photo.stars(self) -> Int {
   spec bird = @bird.landmarks()

@@ -16,7 +16,7 @@ const sign = Prop {
 
 test "the stars rise and fall as she climbs through the frame" {
   heights = [2.0, 3.45, 3.55, 4.45, 4.55, 5.0, 5.1]
-  expect heights.map(y => kenji_at(y).stars()) == [1, 1, 3, 3, 2, 2, 0]
+  expect heights.map(y => kenji_at(y).stars()) == [1, 1, 3, 3, 2, 1, 0]
 }
 
 test "a wingtip in the sky spoils it, unless that wing is folded" {

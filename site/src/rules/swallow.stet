@@ -1,6 +1,6 @@
 // How the swallow flies. She can be steered but never stopped: she gains speed in a dive, loses
 // some in a climb, and can't turn on the spot.
-import math { tau }
+import math { pi, tau }
 
 import ./heading { Heading }
 import ./pose { Pose }
@@ -25,6 +25,7 @@ const cruising = 3.1
 const fastest = 5.5
 const turn_radius = 0.75
 const edge_margin = 0.1
+const highest_upward_loop = ceiling - edge_margin - 2.0 * turn_radius
 
 pub type Swallow {
   pub readonly x: F64,
@@ -48,7 +49,7 @@ pub fn Swallow.position(self) -> Point { Point { x: @x, y: @y } }
 pub fn Swallow.pose(self) -> Pose {
   claim identical(result.position, @position())
 
-  Pose { position: @position(), angle: @heading.angle(), spread: 0.75 + 0.25 * @wingbeat.cos() }
+  Pose { position: @position(), angle: @heading.angle(), spread: 0.8 + 0.2 * @wingbeat.cos() }
 }
 
 pub fn Swallow.is_skimming(self) -> Bool { @y < skim_height and puddle.is_below(@position()) }
@@ -72,7 +73,7 @@ pub fn Swallow.fly(edit self, wish: Heading?) {
 // She turns as wished, unless that would leave her no room to turn from an edge.
 fn Swallow.next_heading(self, wish: Heading?) -> Heading {
   sharpest = @stride() / turn_radius
-  turn = wish.map(wished => @heading.turn_to(wished)) else 0.0
+  turn = wish.map(wished => @turn_to(wished)) else 0.0
   wished = @heading.turned_by(turn.clamp(-sharpest, sharpest))
   ahead = @position() + Point { x: wished.x, y: wished.y } * @stride()
 
@@ -80,6 +81,13 @@ fn Swallow.next_heading(self, wish: Heading?) -> Heading {
   (left_ahead, right_ahead) = room_to_loop(ahead, wished)
   if max(left_ahead, right_ahead) >= min(edge_margin, max(left, right)) { return wished }
   @heading.turned_by(if left >= right { sharpest } else { -sharpest })
+}
+
+// She takes the shorter way round, except that when her goal is about dead behind her she loops
+// upward, or downward if she's high. Otherwise a hair's breadth would decide whether she skims.
+fn Swallow.turn_to(self, wish: Heading) -> F64 {
+  lean = 0.35 * @heading.x * (highest_upward_loop - @y).clamp(-1.0, 1.0)
+  (@heading.turn_to(wish) + pi - lean).floor_mod(tau) - pi + lean
 }
 
 // How far her tightest loop would pass from the nearest edge, to her left and to her right.

@@ -1,4 +1,4 @@
-import ./heading { rightward }
+import ./heading { leftward, rightward }
 
 fn after(start: Swallow, wish: Heading?, ticks: Int) -> Swallow {
   var swallow = start
@@ -67,4 +67,16 @@ test "however she's steered, she turns from the edges smoothly" (wishes: List<(i
       expect before.turn_to(swallow.heading).abs() < 0.031
     }
   }
+}
+
+test "told to turn back, she loops upward when she's low and downward when she's high" {
+  slope = each(-0.1, 0.0, 0.1)
+  (ahead, back) = each((rightward, -1.0), (leftward, 1.0))
+  expect after(Swallow(0.0, 2.0, ahead), Heading.along(back, slope), 120).y > 2.5
+  expect after(Swallow(0.0, 5.0, ahead), Heading.along(back, slope), 120).y < 4.5
+}
+
+test "she turns back promptly at any height" {
+  start = Swallow(0.0, F64(each(3..56)) / 10.0, rightward)
+  expect after(start, leftward, ticks_a_second).heading.x < -0.5
 }

@@ -12,4 +12,5 @@ svg {
   overflow: visible;
 }
 
-.action { will-change: transform; touch-action: none; cursor: crosshair }
+.action { will-change: transform; touch-action: none; cursor: crosshair; user-select: none }
+.rippled { filter: url(#broad-ripples) }

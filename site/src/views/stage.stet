@@ -1,4 +1,4 @@
-// The square as the player sees it, from behind the tourists and above them.
+// The square as the player sees it.
 import ../art/bird { Bird }
 import ../art/ground { Ground }
 import ../art/people { Person }
@@ -7,19 +7,13 @@ import ../art/props { Props }
 import ../art/town { Buildings, Sky }
 import ../controls
 import ../game
-import ../rules/camera { Camera, Pixel }
-import ../rules/space { Point }
+import ../rules/camera { Pixel }
 import ../rules/tourists { Tourist }
-
-pub const spectator = Camera {
-  lens: Point { y: 3.7, z: -14.0 },
-  zoom: 1190.0,
-  ahead: Pixel { x: 600.0, y: 250.0 },
-  width: 1200.0,
-  height: 820.0,
-}
+import ./effects { Awards, Rings, Trail }
+import ./spectator { spectator }
 
 const view_box = "0 0 {spectator.width} {spectator.height}"
+const water = puddle_outline(spectator)
 
 fn follow(event: PointerEvent) {
   scale = spectator.width / event.width
@@ -35,10 +29,25 @@ pub view Stage() {
 }
 
 view Backdrop() {
+  live is_rippled = game.round.is_rippled()
+
   <svg viewBox={view_box} aria-hidden="true">
-    <Sky camera={spectator} is_mirrored={true}/>
-    <Buildings camera={spectator} is_mirrored={true}/>
-    <Props camera={spectator} all={game.plan.props} is_mirrored={true}/>
+    <filter
+      id="broad-ripples"
+      filterUnits="userSpaceOnUse"
+      x="40"
+      y="420"
+      width="1120"
+      height="420"
+    >
+      <feTurbulence type="fractalNoise" baseFrequency="0.006 0.11" numOctaves="1"/>
+      <feDisplacementMap in="SourceGraphic" scale="60" xChannelSelector="R" yChannelSelector="G"/>
+    </filter>
+    <g class.rippled={@is_rippled}>
+      <Sky camera={spectator} is_mirrored={true}/>
+      <Buildings camera={spectator} is_mirrored={true}/>
+      <Props camera={spectator} all={game.plan.props} is_mirrored={true}/>
+    </g>
     <Sky camera={spectator}/>
     <Ground camera={spectator}/>
     <Buildings camera={spectator}/>
@@ -58,14 +67,19 @@ view Action() {
   >
     // This catches the pointer wherever the scenery spills over.
     <rect x="-2000" y="-2000" width="5200" height="4800" fill="transparent"/>
-    <clipPath id="puddle"><path d={puddle_outline(spectator)}/></clipPath>
-    <g clip-path="url(#puddle)" opacity="0.55">
-      <Bird camera={spectator} pose={@pose} is_mirrored={true}/>
+    <clipPath id="puddle"><path d={water}/></clipPath>
+    <g clip-path="url(#puddle)">
+      <Rings/>
+      if not game.round.is_rippled() {
+        <g opacity="0.55"><Bird camera={spectator} pose={@pose} is_mirrored={true}/></g>
+      }
     </g>
+    <Trail/>
     <Bird camera={spectator} pose={@pose}/>
     <Props camera={spectator} all={game.plan.props}/>
     // The player can always see her, even behind a prop.
     <g opacity="0.6"><Bird camera={spectator} pose={@pose}/></g>
     for tourist in Tourist.all { <Person camera={spectator} tourist={tourist}/> }
+    <Awards/>
   </svg>
 }

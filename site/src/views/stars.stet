@@ -6,3 +6,6 @@ pub view Stars(count: Int) {
     {"☆".repeat(most_stars - count)}
   </span>
 }
+
+// The same, for where there can only be plain text.
+pub fn star_text(count: Int) -> Text { "★".repeat(count) + "☆".repeat(most_stars - count) }

@@ -1,0 +1,57 @@
+.album {
+  --star: #d98a00;
+  width: min(72rem, 100vw - 1.5rem);
+  max-width: none;
+  max-height: calc(100dvh - 1.5rem);
+  padding: 0;
+  border: 0;
+  background: #f3e9d6;
+  color: var(--ink);
+}
+
+.album[open] { display: flex; flex-direction: column; gap: 0 }
+header, footer { flex: none; margin: 0; padding: 1rem 1.75rem }
+header { display: flex; align-items: center; justify-content: space-between; gap: 1rem }
+footer { position: static; justify-content: end; border-top: 1px solid #1d224020; background: none }
+h2 { font-size: 2rem; line-height: 1.1 }
+.score { margin: 0; color: #9c5f00; font: 700 1.8rem var(--font-heading); white-space: nowrap }
+
+.prints {
+  display: grid;
+  grid-template-columns: repeat(var(--columns), minmax(0, 11rem));
+  justify-content: center;
+  gap: 1.1rem 1.4rem;
+  margin: 0;
+  padding: 0.75rem 1.75rem 1.25rem;
+  overflow-y: auto;
+  list-style: none;
+}
+
+li { margin: 0; animation: develop 0.5s calc(var(--order) * 90ms) backwards }
+@keyframes develop { from { opacity: 0; translate: 0 1rem } }
+@media (prefers-reduced-motion: reduce) { li { animation: none } }
+
+.print {
+  display: block;
+  width: 100%;
+  padding: 7px 7px 2px;
+  border-radius: 2px;
+  background: white;
+  box-shadow: 0 2px 7px #4a352044;
+  rotate: -1.2deg;
+}
+
+li:nth-child(even) .print { rotate: 1deg }
+li:nth-child(3n) .print { rotate: 1.8deg }
+.best { box-shadow: 0 0 0 3px var(--gold), 0 3px 12px #b8770088 }
+.credit { display: flex; justify-content: space-between; padding-block: 2px; font-size: 0.9rem }
+.credit b { color: color-mix(in oklab, var(--own), black 30%) }
+.caption { display: grid; margin: 0.6rem 0 0; line-height: 1.3 }
+.caption b { font: italic 700 1rem var(--font-heading) }
+.caption small { color: #5a5468; font-size: 0.78rem }
+
+@media (width < 52rem) {
+  header, footer, .prints { padding-inline: 1rem }
+  h2, .score { font-size: 1.4rem }
+  .prints { grid-template-columns: repeat(auto-fill, minmax(8rem, 1fr)) }
+}

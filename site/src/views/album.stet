@@ -1,0 +1,48 @@
+// The album that ends a round, with the pictures in the order that they were taken.
+import widgets/dialog
+
+import ../art/picture { Picture }
+import ../game
+import ../rules/photo { Photo, most_stars }
+import ../words
+import ./stars { Stars }
+
+pub view Album() {
+  live photos = game.round.album
+  live perfect = @photos.count(photo => photo.stars() == most_stars)
+
+  // A stray click from a player who's still steering mustn't close it.
+  <dialog.AlertDialog class="album" aria-label="Album" on.close={game.choose(game.outing)}>
+    <header>
+      <hgroup>
+        <h2>{game.outing.title}</h2>
+        <p>{words.review(@perfect, @photos.size)}</p>
+      </hgroup>
+      <p class="score">"★ {game.round.stars()} of {game.plan.possible_stars()}"</p>
+    </header>
+    <ol class="prints" style.--columns={if @photos.size <= 6 { 6 } else { @photos.size / 2 }}>
+      for i, photo in @photos key i {
+        <li style.--order={i}><Print photo={photo}/></li>
+      }
+    </ol>
+    <Choices/>
+  </dialog.AlertDialog>
+}
+
+view Print(photo: Photo) {
+  <div class="print {photo.tourist.name}" class.best={photo.stars() == most_stars}>
+    <Picture photo={photo}/>
+    <span class="credit"><b>{photo.tourist.title}</b> <Stars count={photo.stars()}/></span>
+  </div>
+  <p class="caption"><b>{words.verdict(photo)}</b> <small>{words.explanation(photo)}</small></p>
+}
+
+view Choices() {
+  <footer class="row">
+    <button class="ghost" on.click={game.choose(game.outing)}>"Back to the square"</button>
+    <button autofocus on.click={game.start()}>"Fly again"</button>
+    if game.outing.next() is some(next) {
+      <button class="primary" on.click={game.choose(next)}>"Next: {next.title}"</button>
+    }
+  </footer>
+}

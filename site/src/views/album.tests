@@ -1,0 +1,78 @@
+import test_tabs { BrowserTab, css, role, wait }
+
+import ../helpers { place_of, take_off }
+import ../rules/heading { Heading }
+import ../rules/outings { Outing }
+import ../rules/round { Round }
+
+with test_tabs
+
+fn finished(outing: Str = "First light") -> BrowserTab {
+  tab = take_off(outing: outing, frame_rate: 10)
+  wait(40s)
+  tab
+}
+
+test "the album opens just after the last click, with one picture for each click" {
+  tab = take_off(frame_rate: 10)
+  wait(29s)
+  expect not tab.is_visible(css(".album"))
+  wait(1s)
+  expect tab.texts(css(".print .credit b"))
+    == ["Marisol", "Odile", "Pip", "Kenji", "Marisol", "Pip"]
+  wait(1m)
+  expect tab.count(css(".album .picture")) == 6
+}
+
+// The same flight by the rules alone, with the pointer left at one place.
+fn circling(outing: Outing, x: F64, y: F64) -> List<Photo> {
+  var round = Round(outing.plan())
+  while not round.is_over() {
+    round.advance(Heading.along(x - round.swallow.x, y - round.swallow.y))
+  }
+
+  round.album
+}
+
+test "the album holds the pictures that were actually taken, and adds up their stars" {
+  set_time_limit(120s)
+  tab = take_off(frame_rate: 10)
+  tab.point_at(css(".action"), 770.0, 275.5)
+  wait(31s)
+
+  photos = circling(:dawn, 2.0, 3.4)
+  expect tab.texts(css(".caption b")) == photos.map(photo => words.verdict(photo))
+  for i, photo in photos {
+    drawn = place_of(tab, ".prints li:nth-child({i + 1}) .mirrored-bird")
+    expected = photo.camera().project(photo.bird.position.mirrored())
+    expect drawn.x.is_near(expected.x, 0.1) and drawn.y.is_near(expected.y, 0.1)
+  }
+
+  stars: List<Text> = ["★★☆", "★★★", "☆☆☆", "★★☆", "★☆☆", "☆☆☆"]
+  expect tab.texts(css(".print .stars")) == stars and tab.texts(css(".film .stars")) == stars
+  expect tab.texts(css(".score, .total")) == ["★ 8 of 18", "★ 8 of 18"]
+  expect tab.texts(css(".album hgroup p")) == ["1 of 6 has her only in the reflection."]
+}
+
+test "flying again starts with an empty album" {
+  tab = finished()
+  tab.click("Fly again")
+  expect not tab.is_visible(css(".album")) and tab.count(css(".film .stars")) == 0
+  wait(31s)
+  expect tab.count(css(".print")) == 6
+}
+
+test "the album leads on to the next outing" {
+  tab = finished()
+  tab.click("Next: Balloons")
+  expect tab.attribute(role(:button, "Balloons"), "aria-pressed") == "true"
+  expect tab.is_focused("Take off")
+}
+
+test "the last outing has no next, and Escape goes back to the square" {
+  tab = finished(outing: "Lanterns")
+  expect tab.count(css(".print")) == 12
+  expect tab.texts(css(".album footer button")) == ["Back to the square", "Fly again"]
+  tab.press("escape")
+  expect tab.is_visible("Take off") and not tab.is_visible(css(".album"))
+}

@@ -1,0 +1,70 @@
+// What comes and goes on the stage: her trail, the rings on the water, and each picture's stars.
+import math { tau }
+
+import ../art/projection { coordinates, line_through }
+import ../game
+import ../rules/photo { Photo, most_stars }
+import ../rules/space { Point }
+import ../rules/wake { Splash, splash_ticks }
+import ../words
+import ./spectator { spectator }
+import ./stars { star_text }
+
+const widest_ring = 4.5
+const ring_points = 32
+const award_ticks = 340
+
+// The trail is three lines of different lengths, one over another, so that it fades toward its end.
+pub view Trail() {
+  for third in 0..3 {
+    points = game.wake.trail[game.wake.trail.size * third / 3..]
+    if not points.is_empty() {
+      <path class="trail" stroke-width={2 + third} d={line_through(spectator, points)}/>
+    }
+  }
+}
+
+fn ring(splash: Splash, radius: F64) -> Text {
+  points = List.filled_by(ring_points, i => {
+    angle = tau * F64(i) / F64(ring_points)
+    Point { x: splash.x + radius * angle.cos(), z: radius * angle.sin() }
+  })
+
+  line_through(spectator, points) + "Z"
+}
+
+pub view Rings() {
+  for splash in game.wake.splashes {
+    age = F64(game.round.tick - splash.tick) / F64(splash_ticks)
+    <path class="ring" d={ring(splash, age * widest_ring)} opacity={(1.0 - age).to_fixed(2)}/>
+  }
+}
+
+pub view Awards() {
+  for i, photo in game.round.album key i {
+    age = F64(game.round.tick - game.plan.clicks[i].tick) / F64(award_ticks)
+    if age >= 1.0 { continue }
+
+    // Two pictures from one instant get a line each.
+    row = game.round.album[..i].count(earlier => earlier.bird == photo.bird)
+    <Award photo={photo} age={age} row={row}/>
+  }
+}
+
+// It rises from where she was at the click, and is gone when its age reaches 1.
+view Award(photo: Photo, age: F64, row: Int) {
+  live place = Point {
+    x: photo.bird.position.x.clamp(-5.0, 5.0),
+    y: min(photo.bird.position.y, 5.0),
+  }
+
+  <text
+    class="award"
+    class.best={photo.stars() == most_stars}
+    transform="translate({coordinates(spectator.project(@place))})"
+    y={(-40.0 - 32.0 * F64(row) - 24.0 * age).to_fixed(1)}
+    opacity={min(1.0, 3.0 - 3.0 * age).to_fixed(2)}
+  >
+    "{star_text(photo.stars())} {words.verdict(photo)}"
+  </text>
+}
