@@ -20,8 +20,9 @@ pub var round = warm_up(Outing.dawn)
 pub var wake = Wake()
 
 pub live plan = @outing.plan()
-pub live next_click = @round.next_click_tick()
+pub live next_click = @round.plan.first_click_after(@round.tick)
 pub live next_up = @round.next_up()
+pub live up_afterward = @next_click.map(tick => @plan.first_to_click_after(tick)) else []
 
 fn warm_up(at: Outing) -> Round { Round(Plan { ..at.plan(), clicks: [] }) }
 

@@ -1,5 +1,5 @@
 .post { stroke: #4a3550; stroke-width: 2.6 }
-.weight { fill: #4a3550 }
+.waterline { fill: none; stroke: white; stroke-width: 1; opacity: 0.6 }
 .string { fill: none; stroke: #4a3550; stroke-width: 0.9 }
 
 .board { fill: #24604f }

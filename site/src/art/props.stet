@@ -21,7 +21,7 @@ view Support(prop: Prop) {
 
   for i, x in @feet key i {
     <path class={if prop.kind == :balloon { "string" } else { "post" }} d="M{x} 0V{@ground}"/>
-    <path class="weight" d="M{x - 6.0} {@ground}a6 5 0 0 1 12 0z"/>
+    <ellipse class="waterline" cx={x} cy={@ground} rx="10" ry="3"/>
   }
 }
 

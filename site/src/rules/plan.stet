@@ -18,3 +18,13 @@ pub fn Plan.photo(self, tourist: Tourist, bird: Pose, is_rippled: Bool) -> Photo
 }
 
 pub fn Plan.possible_stars(self) -> Int { @clicks.size * most_stars }
+
+pub fn Plan.first_click_after(self, tick: Int) -> Int? {
+  @clicks.map(click => click.tick).filter(later => later > tick).min()
+}
+
+// That's more than one tourist if they click together.
+pub fn Plan.first_to_click_after(self, tick: Int) -> List<Tourist> {
+  soonest = @first_click_after(tick) else return []
+  @clicks.filter(click => click.tick == soonest).map(click => click.tourist)
+}

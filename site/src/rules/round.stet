@@ -1,7 +1,7 @@
 // One round of the game: the swallow flies, the water ripples and calms, and the album fills.
 import ./heading { Heading, rightward }
 import ./photo { Photo }
-import ./plan { Click, Plan }
+import ./plan { Plan }
 import ./swallow { Swallow, ticks_a_second }
 import ./tourists { Tourist }
 
@@ -80,17 +80,9 @@ pub fn Round.stars(self) -> Int { @album.sum(photo => photo.stars()) }
 
 // How long until this tourist clicks again, or none if they've finished.
 pub fn Round.seconds_until_click(self, tourist: Tourist) -> F64? {
-  tick =
-    try @clicks_to_come().filter(click => click.tourist == tourist).map(click => click.tick).min()
+  to_come = @plan.clicks.filter(click => click.tourist == tourist and click.tick > @tick)
+  tick = try to_come.map(click => click.tick).min()
   F64(tick - @tick) / F64(ticks_a_second)
 }
 
-// Whoever clicks next. That's more than one tourist if they click together.
-pub fn Round.next_up(self) -> List<Tourist> {
-  soonest = @next_click_tick() else return []
-  @plan.clicks.filter(click => click.tick == soonest).map(click => click.tourist)
-}
-
-pub fn Round.next_click_tick(self) -> Int? { @clicks_to_come().map(click => click.tick).min() }
-
-fn Round.clicks_to_come(self) -> List<Click> { @plan.clicks.filter(click => click.tick > @tick) }
+pub fn Round.next_up(self) -> List<Tourist> { @plan.first_to_click_after(@tick) }

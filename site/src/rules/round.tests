@@ -1,3 +1,5 @@
+import ./plan { Click }
+
 fn round_with(clicks: [(Int, Tourist)]) -> Round {
   Round(Plan { clicks: clicks.map(((tick, tourist)) => Click { tick, tourist }) })
 }

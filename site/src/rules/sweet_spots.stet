@@ -20,6 +20,7 @@ const surroundings: List<Point> = [Point {}] + List.filled_by(ring_points, i => 
   Point { x: angle.cos(), y: angle.sin() } * (pose.radius + 0.01)
 })
 
+// They're listed row by row, from the lowest.
 pub fn sweet_spots(plan: Plan, tourist: Tourist) -> List<Point> {
   camera = tourist.camera(plan.framing(tourist))
   grid().filter(

@@ -3,6 +3,7 @@ import icons { Icon }
 
 import ../game
 import ../rules/outings { Outing }
+import ../saved
 import ./stars { Stars }
 
 pub view Bar() {
@@ -17,6 +18,15 @@ pub view Bar() {
         <Icon name={icons.pause}/>
       </button>
     }
+    <button
+      class="plain tool"
+      aria-label="Guides"
+      title="Guides"
+      aria-pressed={saved.shows_guides}
+      on.click={saved.toggle_guides()}
+    >
+      <Icon name={if saved.shows_guides { icons.eye } else { icons.eye_off }}/>
+    </button>
   </footer>
 }
 

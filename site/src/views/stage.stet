@@ -9,7 +9,9 @@ import ../controls
 import ../game
 import ../rules/camera { Pixel }
 import ../rules/tourists { Tourist }
+import ../saved
 import ./effects { Awards, Rings, Trail }
+import ./guides { Guides }
 import ./spectator { spectator }
 
 const view_box = "0 0 {spectator.width} {spectator.height}"
@@ -77,8 +79,9 @@ view Action() {
     <Trail/>
     <Bird camera={spectator} pose={@pose}/>
     <Props camera={spectator} all={game.plan.props}/>
-    // The player can always see her, even behind a prop.
-    <g opacity="0.6"><Bird camera={spectator} pose={@pose}/></g>
+    if saved.shows_guides { <Guides/> }
+    // The player can always see her, even behind a prop or a guide.
+    <g opacity="0.7"><Bird camera={spectator} pose={@pose}/></g>
     for tourist in Tourist.all { <Person camera={spectator} tourist={tourist}/> }
     <Awards/>
   </svg>
