@@ -9,6 +9,7 @@ import ./views/bar { Bar }
 import ./views/paused { Paused }
 import ./views/stage { Stage }
 import ./views/viewfinder { Viewfinder }
+import ./views/welcome { Welcome }
 
 fn press(event: KeyEvent) {
   if game.phase == :flying and event.key is "Escape" | "p" | "P" and not event.repeat {
@@ -29,6 +30,7 @@ view Page() {
       <defs><town.Drawings/><bird.Drawings/><picture.Drawings/></defs>
     </svg>
     <Stage/>
+    if game.phase == :warming_up { <Welcome/> }
     for tourist in Tourist.all { <Viewfinder tourist={tourist}/> }
     <Bar/>
     if game.phase == :paused { <Paused/> }

@@ -12,7 +12,8 @@ table push_of(code: Str) -> Point? {
 }
 
 var held_keys = Set<Text>()
-pub var pointer: Point? = none
+var pointer: Point? = none
+pub var has_steered = false
 
 pub fn wish(from: Point) -> Heading? {
   var push = Point {}
@@ -26,13 +27,18 @@ pub fn press(event: KeyEvent) {
   event.prevent_default()
   @held_keys.add(event.code)
   @pointer = none
+  @has_steered = true
 }
 
 pub fn release(event: KeyEvent) { @held_keys.swap_remove(event.code) }
 
-pub fn point_at(target: Point) { @pointer = target }
+pub fn point_at(target: Point) {
+  @pointer = target
+  @has_steered = true
+}
 
 pub fn let_go() {
   @held_keys = Set<Text>()
   @pointer = none
+  @has_steered = false
 }

@@ -1,13 +1,12 @@
 import test_tabs { css, open_blank_tab, open_tab, role, wait }
 
-import ./helpers { swallow_at }
+import ./helpers { swallow_at, take_off }
 
 with test_tabs
 
 test "she flies at the same speed at any frame rate" {
   for rate in [20, 60, 144] {
-    tab = open_tab("/")
-    tab.set_frame_rate(rate)
+    tab = take_off(frame_rate: rate)
     wait(2s)
     expect swallow_at(tab).x.is_near(1.2, 0.35) and swallow_at(tab).y.is_near(2.0, 0.01)
     tab.close()
@@ -16,7 +15,7 @@ test "she flies at the same speed at any frame rate" {
 
 test "the arrows and WASD turn her, and she holds her course when they're let go" {
   for (key, climbs) in [("up", true), ("w", true), ("down", false), ("s", false)] {
-    tab = open_tab("/")
+    tab = take_off(frame_rate: 60)
     tab.key_down(key)
     wait(200ms)
     tab.key_up(key)
@@ -28,7 +27,7 @@ test "the arrows and WASD turn her, and she holds her course when they're let go
 }
 
 test "a browser's own shortcut doesn't steer" {
-  tab = open_tab("/")
+  tab = take_off()
   tab.key_down("ctrl")
   tab.key_down("s")
   wait(500ms)
@@ -56,7 +55,17 @@ test "a finger steers her too" {
   tab = open_blank_tab()
   tab.add_touch_screen()
   tab.visit("/")
+  tab.click("Take off")
   tab.finger_down(css(".action"), 200.0, 20.0)
   wait(1s)
   expect swallow_at(tab).y > 3.5
+}
+
+test "while she warms up she flies by herself, until the player takes over" {
+  tab = open_tab("/")
+  wait(2s)
+  expect swallow_at(tab).y > 2.5
+  tab.key_down("down")
+  wait(2s)
+  expect swallow_at(tab).y < 0.5
 }

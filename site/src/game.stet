@@ -4,7 +4,9 @@ import ./rules/outings { Outing }
 import ./rules/plan { Plan }
 import ./rules/round { Round }
 import ./rules/swallow { ticks_a_second }
+import ./rules/tour
 import ./rules/wake { Wake }
+import ./saved
 
 const tick_ms = 1000.0 / F64(ticks_a_second)
 
@@ -19,6 +21,9 @@ pub var outing = Outing.dawn
 pub var round = warm_up(Outing.dawn)
 pub var wake = Wake()
 
+// Whether the last round to finish did better than every earlier one.
+pub var beat_best = false
+
 pub live plan = @outing.plan()
 pub live next_click = @round.plan.first_click_after(@round.tick)
 pub live next_up = @round.next_up()
@@ -27,6 +32,7 @@ pub live up_afterward = @next_click.map(tick => @plan.first_to_click_after(tick)
 fn warm_up(at: Outing) -> Round { Round(Plan { ..at.plan(), clicks: [] }) }
 
 pub fn choose(chosen: Outing) {
+  controls.let_go()
   @outing = chosen
   @round = warm_up(chosen)
   @wake = Wake()
@@ -49,8 +55,16 @@ pub fn resume() {
   if @phase == :paused { @phase = :flying }
 }
 
+fn finish() {
+  @beat_best = saved.best(@outing).map(best => @round.stars() > best) else false
+  saved.record(@outing, @round.stars())
+  @phase = :finished
+}
+
 fn tick() {
-  @round.advance(controls.wish(@round.swallow.position()))
+  is_touring = @phase == :warming_up and not controls.has_steered
+  wish = if is_touring { tour.wish(@round) } else { controls.wish(@round.swallow.position()) }
+  @round.advance(wish)
   @wake.follow(@round.swallow, @round.tick)
 }
 
@@ -68,7 +82,7 @@ task fly {
       tick()
     }
 
-    if @phase == :flying and @round.is_over() { @phase = :finished }
+    if @phase == :flying and @round.is_over() { finish() }
   }
 }
 

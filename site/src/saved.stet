@@ -2,7 +2,10 @@
 import json { Json }
 import storage
 
-data Memory { shows_guides: Bool = true }
+import ./rules/outings { Outing }
+
+// The best scores are kept under each outing's name.
+data Memory { best: Map<Text, Int> = Map(), shows_guides: Bool = true }
 Memory is Json
 
 live memory = storage.slot("only-in-the-reflection", Memory {})
@@ -10,3 +13,9 @@ live memory = storage.slot("only-in-the-reflection", Memory {})
 pub live shows_guides = @memory.value.shows_guides
 
 pub fn toggle_guides() { @memory.change(it => it.shows_guides = not it.shows_guides) }
+
+pub fn best(outing: Outing) -> Int? { @memory.value.best.get(outing.name) }
+
+pub fn record(outing: Outing, stars: Int) {
+  @memory.change(it => it.best[outing.name] = max(stars, it.best.get(outing.name) else 0))
+}

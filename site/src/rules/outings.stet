@@ -6,7 +6,7 @@ import ./swallow { ticks_a_second }
 import ./tourists { Tourist }
 
 pub table Outing | title: Str       | advice: Str {
-  dawn           | "First light"    | "Each frame holds more water than sky. Fly just above its top edge."
+  dawn           | "First light"    | "Watch the fingers, and pass just above each frame."
   morning        | "Balloons"       | "A balloon can block a reflection as easily as a view. Find the gaps."
   noon           | "After the rain" | "Odile and Kenji have zoomed in. Hide from them low down, but don't skim."
   evening        | "The festival"   | "They've started clicking in pairs. Be where both will find you."

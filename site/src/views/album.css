@@ -16,6 +16,16 @@ footer { position: static; justify-content: end; border-top: 1px solid #1d224020
 h2 { font-size: 2rem; line-height: 1.1 }
 .score { margin: 0; color: #9c5f00; font: 700 1.8rem var(--font-heading); white-space: nowrap }
 
+.record {
+  margin: 0 0 0 auto;
+  padding: 0.2em 0.8em;
+  border-radius: 1em;
+  background: var(--gold);
+  font-weight: 700;
+  text-align: center;
+  rotate: -3deg;
+}
+
 .prints {
   display: grid;
   grid-template-columns: repeat(var(--columns), minmax(0, 11rem));

@@ -18,6 +18,7 @@ pub view Album() {
         <h2>{game.outing.title}</h2>
         <p>{words.review(@perfect, @photos.size)}</p>
       </hgroup>
+      if game.beat_best { <p class="record">"Your best yet"</p> }
       <p class="score">"★ {game.round.stars()} of {game.plan.possible_stars()}"</p>
     </header>
     <ol class="prints" style.--columns={if @photos.size <= 6 { 6 } else { @photos.size / 2 }}>

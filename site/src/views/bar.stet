@@ -51,7 +51,12 @@ view Outings() {
         on.click={game.choose(outing)}
       >
         <b>{outing.title}</b>
-        <small>"{outing.plan().clicks.size} pictures"</small>
+        <small>
+          match saved.best(outing) {
+            some(stars) => "★ {stars} of {outing.plan().possible_stars()}"
+            none => "{outing.plan().clicks.size} pictures"
+          }
+        </small>
       </button>
     }
   </div>

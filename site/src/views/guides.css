@@ -2,8 +2,13 @@ path, circle { fill: none; stroke-linecap: round; stroke-linejoin: round }
 
 .spots { opacity: 0; transition: opacity 0.3s }
 .spots.afterward { opacity: 0.25 }
-.spots.on-show { opacity: 0.6 }
 .spots.next { opacity: 1 }
+
+/* While she warms up, each patch lights as she finds it. */
+.spots.on-show { opacity: 0.16 }
+.spots.found { opacity: 0.9 }
+.on-show:not(.found) text { opacity: 0 }
+
 .halo { stroke: white; stroke-width: 19; opacity: 0.55 }
 .patch { stroke: var(--own); stroke-width: 14; opacity: 0.55 }
 .glitter { stroke: white; stroke-width: 2.6; opacity: 0.9 }

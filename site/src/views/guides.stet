@@ -1,7 +1,7 @@
 // The aids that are drawn over the stage, which a player can turn off.
 import ../art/projection { coordinates, line_through }
 import ../game
-import ../rules/photo { Photo }
+import ../rules/photo { Photo, most_stars }
 import ../rules/sight { bounce, direct_hindrance, reflected_hindrance }
 import ../rules/space { Point }
 import ../rules/sweet_spots { sweet_spots }
@@ -28,7 +28,7 @@ fn dots(spots: [Point]) -> Text {
   spots.map(spot => "M{coordinates(spectator.project(spot))}h0").join("")
 }
 
-// The name goes over the middle of the top row.
+// The name hangs from the middle of the top row.
 fn label_place(spots: [Point]) -> Point? {
   top = try spots.last()
   row = spots.filter(spot => spot.y == top.y)
@@ -44,12 +44,13 @@ view SweetSpots(tourist: Tourist) {
     class.next={game.next_up.has(tourist)}
     class.afterward={game.up_afterward.has(tourist)}
     class.on-show={game.phase == :warming_up}
+    class.found={game.phase == :warming_up and game.round.viewfinder(tourist).stars() == most_stars}
   >
     <path class="halo" d={@path}/>
     <path class="patch" d={@path}/>
     <path class="glitter" d={@path}/>
     if label_place(@spots) is some(top) {
-      <text transform="translate({coordinates(spectator.project(top))})" y="-13">
+      <text transform="translate({coordinates(spectator.project(top))})" y="18">
         {tourist.title}
       </text>
     }

@@ -1,6 +1,6 @@
 import test_tabs { css, open_tab, wait }
 
-import ../helpers { place_of, swallow_at }
+import ../helpers { place_of, swallow_at, take_off }
 
 with test_tabs
 
@@ -30,7 +30,7 @@ test "each viewfinder shows the bird and her reflection from its own lens" {
 }
 
 test "the verdicts follow her across the square" {
-  tab = open_tab("/")
+  tab = take_off(frame_rate: 60)
   wait(500ms)
   expect tab.texts(css(".viewfinder .verdict"))
     == ["Seen twice", "Seen twice", "No bird", "No bird"]

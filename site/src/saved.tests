@@ -1,0 +1,61 @@
+import test_tabs { BrowserTab, css, open_tab, wait }
+
+import ./helpers { take_off }
+
+with test_tabs
+
+fn scores(tab: BrowserTab) -> List<Text> { tab.texts(css(".outing small")) }
+
+// Held down, she skims the puddle from start to finish.
+fn fly_badly(tab: BrowserTab) {
+  tab.key_down("down")
+  wait(31s)
+  tab.key_up("down")
+}
+
+// She climbs to about 3.2 m, and then crosses the square and back at about that height.
+fn fly_better(tab: BrowserTab) {
+  tab.key_down("up")
+  wait(700ms)
+  tab.key_up("up")
+  for key in ["right", "left"] {
+    tab.key_down(key)
+    wait(if key == "right" { 3800ms } else { 1500ms })
+    tab.key_up(key)
+  }
+
+  fly_badly(tab)
+}
+
+test "the best score for each outing is kept, and a worse one doesn't replace it" {
+  set_time_limit(120s)
+  tab = take_off(frame_rate: 10)
+  fly_badly(tab)
+  expect tab.texts(css(".score")) == ["★ 0 of 18"] and not tab.is_visible("Your best yet")
+
+  tab.click("Fly again")
+  fly_better(tab)
+  better = tab.texts(css(".score"))
+  expect better != ["★ 0 of 18"] and tab.is_visible("Your best yet")
+
+  tab.click("Fly again")
+  fly_badly(tab)
+  expect not tab.is_visible("Your best yet")
+  tab.reload()
+  expect scores(tab) == better + ["8 pictures", "8 pictures", "10 pictures", "12 pictures"]
+}
+
+test "a round that's abandoned leaves no score" {
+  tab = take_off()
+  wait(6s)
+  tab.click("Pause")
+  tab.click("Back to the square")
+  expect scores(tab)[0] == "6 pictures"
+}
+
+test "a memory that can't be read is like none" {
+  tab = open_tab("/")
+  tab.store(:local, "only-in-the-reflection", "\{\"best\": 7")
+  tab.reload()
+  expect scores(tab)[0] == "6 pictures" and tab.count(css(".guide")) == 4
+}

@@ -1,0 +1,22 @@
+/* The two columns stand on either side of the tower. */
+.welcome {
+  grid-area: stage;
+  z-index: 1;
+  display: grid;
+  grid-template-columns: repeat(2, minmax(0, 27em));
+  justify-content: center;
+  align-items: end;
+  align-self: start;
+  gap: 7em;
+  margin: 0;
+  padding: 1em 1.5em;
+  color: var(--ink);
+  font-size: clamp(12px, min(1.1vw, 2dvh), 22px);
+  pointer-events: none;
+}
+
+hgroup { display: block; text-align: right }
+h1 { margin: 0 0 0.15em; font-size: 2.6em; line-height: 1.05; white-space: nowrap }
+h2 { margin: 0; font-size: 1.45em; font-style: italic }
+p { margin: 0; color: inherit; font-size: 1em; line-height: 1.35 }
+.advice { font-weight: 700 }
