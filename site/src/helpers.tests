@@ -1,5 +1,5 @@
 // Helpers that the page tests share.
-import test_tabs { BrowserTab, css, open_tab }
+import test_tabs { BrowserTab, css, open_tab, wait }
 
 import ./rules/camera { Pixel }
 import ./rules/space { Point }
@@ -24,5 +24,12 @@ pub fn take_off(outing: Str = "First light", frame_rate: Int = 20) -> BrowserTab
   tab.set_frame_rate(frame_rate)
   tab.click(outing)
   tab.click("Take off")
+  tab
+}
+
+// Plays a whole outing without steering, which leaves its album open.
+pub fn finished(outing: Str = "First light") -> BrowserTab {
+  tab = take_off(outing: outing, frame_rate: 10)
+  wait(40s)
   tab
 }

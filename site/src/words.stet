@@ -40,9 +40,7 @@ pub fn review(perfect: Int, pictures: Int) -> Text {
     return "Not one of them saw a bird, and every one of them has her."
   }
 
-  if perfect == 0 {
-    return "None has her only in the reflection. The captions say why."
-  }
+  if perfect == 0 { return "None has her only in the reflection." }
 
   "{perfect} of {pictures} {if perfect == 1 { "has" } else { "have" }} her only in the reflection."
 }

@@ -1,4 +1,4 @@
-.water { fill: var(--water); opacity: 0.16 }
+.water { fill: var(--water); fill-opacity: 0.16 }
 .wet-edge { fill: none; stroke: color-mix(in oklab, var(--paving), #2a2140 30%); stroke-linejoin: round }
 .paving { fill: var(--paving); fill-rule: evenodd }
 .stones { fill: color-mix(in oklab, var(--paving), #2a2140 9%) }

@@ -5,10 +5,10 @@
 .arm { stroke: color-mix(in oklab, var(--own), black 18%); stroke-width: 10 }
 .pip .torso { stroke-width: 21 }
 .pip .leg { stroke-width: 11 }
-.shadow { fill: #1d2240; opacity: 0.2 }
+.shadow { fill: #1d2240; fill-opacity: 0.2 }
 
 .skin { fill: var(--skin) }
-.blush { fill: #e8605a; opacity: 0.35 }
+.blush { fill: #e8605a; fill-opacity: 0.35 }
 .eye { stroke: #2b2030; stroke-width: 1.2 }
 .hair { fill: #2b2030 }
 .ginger { fill: #b5532a }

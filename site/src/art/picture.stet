@@ -1,5 +1,5 @@
 // A photograph, drawn through its own camera. Viewfinders and the album both use this.
-import ../rules/camera { Camera, photo_height, photo_width }
+import ../rules/camera { photo_height, photo_width }
 import ../rules/photo { Photo }
 import ../words
 import ./bird { Bird }
@@ -7,35 +7,39 @@ import ./ground { Ground }
 import ./props { Props }
 import ./town { Buildings, Sky }
 
-// The reflection is drawn first, and shows through the hole in the ground. Then come the real
-// things, from the farthest to the nearest.
 pub view Picture(photo: Photo) {
-  live viewer = photo.camera()
-
   <svg
     class="picture"
     viewBox="0 0 {photo_width} {photo_height}"
     role="img"
     aria-label="{photo.tourist.title}'s view: {words.verdict(photo)}"
   >
-    <g class.rippled={photo.is_rippled}>
-      <Sky camera={@viewer} is_mirrored={true}/>
-      <Buildings camera={@viewer} is_mirrored={true}/>
-      <g class.scattered={photo.is_rippled}>
-        <Bird camera={@viewer} pose={photo.bird} is_mirrored={true}/>
-      </g>
-      <Props camera={@viewer} all={photo.props} is_mirrored={true}/>
-    </g>
-    <Sky camera={@viewer}/>
-    <Ground camera={@viewer}/>
-    <Buildings camera={@viewer}/>
-    <Bird camera={@viewer} pose={photo.bird}/>
-    <Props camera={@viewer} all={photo.props}/>
+    <Scene photo={photo}/>
   </svg>
 }
 
+// The reflection is drawn first, and shows through the hole in the ground. Then come the real
+// things, from the farthest to the nearest.
+pub view Scene(photo: Photo) {
+  live viewer = photo.camera()
+
+  <g class.rippled={photo.is_rippled}>
+    <Sky camera={@viewer} is_mirrored={true}/>
+    <Buildings camera={@viewer} is_mirrored={true}/>
+    <g class.scattered={photo.is_rippled}>
+      <Bird camera={@viewer} pose={photo.bird} is_mirrored={true}/>
+    </g>
+    <Props camera={@viewer} all={photo.props} is_mirrored={true}/>
+  </g>
+  <Sky camera={@viewer}/>
+  <Ground camera={@viewer}/>
+  <Buildings camera={@viewer}/>
+  <Bird camera={@viewer} pose={photo.bird}/>
+  <Props camera={@viewer} all={photo.props}/>
+}
+
 pub view Drawings() {
-  <filter id="ripples" filterUnits="userSpaceOnUse" x="-30" y="50" width="260" height="280">
+  <filter id="ripples" filterUnits="userSpaceOnUse" x="-700" y="50" width="1600" height="700">
     <feTurbulence type="fractalNoise" baseFrequency="0.012 0.22" numOctaves="1" seed="4"/>
     <feDisplacementMap in="SourceGraphic" scale="46" xChannelSelector="R" yChannelSelector="G"/>
   </filter>

@@ -3,7 +3,8 @@
 .sky-high { stop-color: var(--sky-high) }
 .zenith { stop-color: color-mix(in oklab, var(--sky-high), #3558c0 35%) }
 .sun { fill: var(--sun); transform: var(--sun-place) }
-.clouds { fill: var(--cloud); opacity: 0.65 }
+.clouds { fill: var(--cloud); fill-opacity: 0.65 }
+.clouds.high { fill-opacity: 0.28 }
 .hills { fill: color-mix(in oklab, var(--haze), var(--sky-middle) 55%) }
 
 /* The houses fade into the haze, so that the swallow stands out against them. */
@@ -20,7 +21,7 @@
 .stone { --paint: #fff1dc }
 .copper { --paint: #3f9f8e }
 .opening { fill: var(--belfry) }
-.shade { fill: #38204a; opacity: 0.16 }
+.shade { fill: #38204a; fill-opacity: 0.16 }
 .dial { fill: #fff8e6; stroke: #e3ad45; stroke-width: 9 }
 .hands { fill: none; stroke: #4c3446; stroke-width: 7; stroke-linecap: round; stroke-linejoin: round }
 .gilt { fill: #e3ad45 }

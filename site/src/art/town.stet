@@ -8,7 +8,7 @@ import ./projection { card }
 pub const houses_z = 18.0
 
 // The row of houses runs this many centimeters each way, which fills the widest window.
-const street_reach = 5000
+const street_reach = 6500
 
 // Each is one SVG path for the whole street, and `walls` has one for each of three paints.
 data Street { walls: [Text; 3] = ["", "", ""], roofs: Text = "", windows: Text = "" }
@@ -49,6 +49,30 @@ fn windows(left: Int, bays: Int, floors: Int) -> Text {
   path
 }
 
+// The clouds share paths, since Chromium makes a layer of each translucent shape that has a
+// transform.
+const low_clouds = cloud(-3900, -1650, 11)
+  + cloud(-1700, -1950, 7)
+  + cloud(1300, -1550, 8)
+  + cloud(3500, -1850, 12)
+  + cloud(-3200, -3300, 17)
+  + cloud(1900, -4000, 20)
+
+const high_clouds = cloud(-3700, -5600, 22) + cloud(500, -6900, 28) + cloud(-3300, -8700, 32)
+
+// It's about a hundred times as wide as `size`.
+fn cloud(left: Int, base: Int, size: Int) -> Text {
+  puffs = [(13, 19, -11), (21, 39, -7), (15, 24, 7), (12, 22, 11)]
+  arcs = puffs.map(
+    ((
+      radius,
+      across,
+      down,
+    )) => "a{radius * size} {radius * size} 0 0 1 {across * size} {down * size}"
+  )
+  "M{left} {base}{arcs.join("")}z"
+}
+
 pub view Sky(camera: Camera, is_mirrored: Bool = false) {
   <use href="#sky" transform={card(camera, Point { z: 80.0 }, is_mirrored: is_mirrored)}/>
 }
@@ -75,31 +99,18 @@ view SkyDrawing() {
     <stop offset="0.52" class="sky-high"/>
     <stop offset="1" class="zenith"/>
   </linearGradient>
-  <path
-    id="cloud"
-    d="M-520 0a130 130 0 0 1 190 -110a210 210 0 0 1 390 -70a150 150 0 0 1 240 70a130 110 0 0 1 220 110z"
-  />
   <g id="sky">
     <rect x="-30000" y="-30000" width="60000" height="30000" fill="url(#daylight)"/>
     <g class="sun">
-      <circle r="520" opacity="0.18"/>
-      <circle r="370" opacity="0.28"/>
+      <circle r="520" fill-opacity="0.18"/>
+      <circle r="370" fill-opacity="0.28"/>
       <circle r="240"/>
     </g>
-    <g class="clouds">
-      <use href="#cloud" transform="translate(-3300 -1650) scale(1.1)"/>
-      <use href="#cloud" transform="translate(-1300 -1950) scale(-0.7 0.7)"/>
-      <use href="#cloud" transform="translate(1700 -1550) scale(0.8)"/>
-      <use href="#cloud" transform="translate(4100 -1850) scale(-1.2 1.2)"/>
-      <use href="#cloud" transform="translate(-2300 -3300) scale(1.7)"/>
-      <use href="#cloud" transform="translate(2900 -4000) scale(-2 2)"/>
-      <use href="#cloud" transform="translate(-2600 -5600) scale(-2.2 2.2)" opacity="0.55"/>
-      <use href="#cloud" transform="translate(1900 -6900) scale(2.8)" opacity="0.4"/>
-      <use href="#cloud" transform="translate(-1700 -8700) scale(3.2)" opacity="0.3"/>
-    </g>
+    <path class="clouds" d={low_clouds}/>
+    <path class="clouds high" d={high_clouds}/>
     <path
       class="hills"
-      d="M-16000 0V-600Q-12000 -1200 -8000 -650Q-5000 -1100 -2600 -680Q-1200 -950 400 -620Q3500 -1200 7000 -650Q11000 -1100 16000 -700V0z"
+      d="M-30000 0L-16000 -600Q-12000 -1200 -8000 -650Q-5000 -1100 -2600 -680Q-1200 -950 400 -620Q3500 -1200 7000 -650Q11000 -1100 16000 -700L30000 0z"
     />
   </g>
 }

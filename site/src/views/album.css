@@ -49,8 +49,11 @@ li { margin: 0; animation: develop 0.5s calc(var(--order) * 90ms) backwards }
   background: white;
   box-shadow: 0 2px 7px #4a352044;
   rotate: -1.2deg;
+  cursor: zoom-in;
+  transition: scale 0.15s;
 }
 
+.print:hover { scale: 1.04 }
 li:nth-child(even) .print { rotate: 1deg }
 li:nth-child(3n) .print { rotate: 1.8deg }
 .best { box-shadow: 0 0 0 3px var(--gold), 0 3px 12px #b8770088 }

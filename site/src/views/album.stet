@@ -5,9 +5,11 @@ import ../art/picture { Picture }
 import ../game
 import ../rules/photo { Photo, most_stars }
 import ../words
+import ./close_up { CloseUp }
 import ./stars { Stars }
 
 pub view Album() {
+  var opened: Photo? = none
   live photos = game.round.album
   live perfect = @photos.count(photo => photo.stars() == most_stars)
 
@@ -16,25 +18,31 @@ pub view Album() {
     <header>
       <hgroup>
         <h2>{game.outing.title}</h2>
-        <p>{words.review(@perfect, @photos.size)}</p>
+        <p>"{words.review(@perfect, @photos.size)} Open one for a closer look."</p>
       </hgroup>
       if game.beat_best { <p class="record">"Your best yet"</p> }
       <p class="score">"★ {game.round.stars()} of {game.plan.possible_stars()}"</p>
     </header>
     <ol class="prints" style.--columns={if @photos.size <= 6 { 6 } else { @photos.size / 2 }}>
       for i, photo in @photos key i {
-        <li style.--order={i}><Print photo={photo}/></li>
+        <li style.--order={i}><Print photo={photo} number={i + 1} on.open={@opened = photo}/></li>
       }
     </ol>
     <Choices/>
   </dialog.AlertDialog>
+  if @opened is some(opened) { <CloseUp photo={opened} on.close={@opened = none}/> }
 }
 
-view Print(photo: Photo) {
-  <div class="print {photo.tourist.name}" class.best={photo.stars() == most_stars}>
+view Print(photo: Photo, number: Int, on.open) {
+  <button
+    class="plain print {photo.tourist.name}"
+    class.best={photo.stars() == most_stars}
+    aria-label="Open picture {number}"
+    on.click={on.open()}
+  >
     <Picture photo={photo}/>
     <span class="credit"><b>{photo.tourist.title}</b> <Stars count={photo.stars()}/></span>
-  </div>
+  </button>
   <p class="caption"><b>{words.verdict(photo)}</b> <small>{words.explanation(photo)}</small></p>
 }
 

@@ -1,17 +1,11 @@
-import test_tabs { BrowserTab, css, role, wait }
+import test_tabs { css, role, wait }
 
-import ../helpers { place_of, take_off }
+import ../helpers { finished, place_of, take_off }
 import ../rules/heading { Heading }
 import ../rules/outings { Outing }
 import ../rules/round { Round }
 
 with test_tabs
-
-fn finished(outing: Str = "First light") -> BrowserTab {
-  tab = take_off(outing: outing, frame_rate: 10)
-  wait(40s)
-  tab
-}
 
 test "the album opens just after the last click, with one picture for each click" {
   tab = take_off(frame_rate: 10)
@@ -51,7 +45,8 @@ test "the album holds the pictures that were actually taken, and adds up their s
   stars: List<Text> = ["★★☆", "★★★", "☆☆☆", "★★☆", "★☆☆", "☆☆☆"]
   expect tab.texts(css(".print .stars")) == stars and tab.texts(css(".film .stars")) == stars
   expect tab.texts(css(".score, .total")) == ["★ 8 of 18", "★ 8 of 18"]
-  expect tab.texts(css(".album hgroup p")) == ["1 of 6 has her only in the reflection."]
+  expect tab.texts(css(".album hgroup p"))
+    == ["1 of 6 has her only in the reflection. Open one for a closer look."]
 }
 
 test "flying again starts with an empty album" {

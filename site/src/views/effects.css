@@ -1,4 +1,4 @@
-.trail { fill: none; stroke: white; stroke-linecap: round; stroke-linejoin: round; opacity: 0.25 }
+.trail { fill: none; stroke: white; stroke-linecap: round; stroke-linejoin: round; stroke-opacity: 0.25 }
 .ring { fill: none; stroke: white; stroke-width: 2.5; stroke-linejoin: round }
 
 .award {

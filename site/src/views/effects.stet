@@ -36,7 +36,11 @@ fn ring(splash: Splash, radius: F64) -> Text {
 pub view Rings() {
   for splash in game.wake.splashes {
     age = F64(game.round.tick - splash.tick) / F64(splash_ticks)
-    <path class="ring" d={ring(splash, age * widest_ring)} opacity={(1.0 - age).to_fixed(2)}/>
+    <path
+      class="ring"
+      d={ring(splash, age * widest_ring)}
+      stroke-opacity={(1.0 - age).to_fixed(2)}
+    />
   }
 }
 

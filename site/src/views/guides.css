@@ -9,9 +9,9 @@ path, circle { fill: none; stroke-linecap: round; stroke-linejoin: round }
 .spots.found { opacity: 0.9 }
 .on-show:not(.found) text { opacity: 0 }
 
-.halo { stroke: white; stroke-width: 19; opacity: 0.55 }
-.patch { stroke: var(--own); stroke-width: 14; opacity: 0.55 }
-.glitter { stroke: white; stroke-width: 2.6; opacity: 0.9 }
+.halo { stroke: white; stroke-width: 19; stroke-opacity: 0.55 }
+.patch { stroke: var(--own); stroke-width: 14; stroke-opacity: 0.55 }
+.glitter { stroke: white; stroke-width: 2.6; stroke-opacity: 0.9 }
 
 text {
   fill: color-mix(in oklab, var(--own), black 30%);
@@ -24,6 +24,6 @@ text {
   text-anchor: middle;
 }
 
-.direct { stroke: #c81e1e; stroke-width: 2; stroke-dasharray: 1 7; opacity: 0.85 }
-.reflected { stroke: white; stroke-width: 2; opacity: 0.75 }
+.direct { stroke: #c81e1e; stroke-width: 2; stroke-dasharray: 1 7; stroke-opacity: 0.85 }
+.reflected { stroke: white; stroke-width: 2; stroke-opacity: 0.75 }
 .closing { stroke: var(--own); stroke-width: 5 }

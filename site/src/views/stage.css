@@ -12,5 +12,5 @@ svg {
   overflow: visible;
 }
 
-.action { will-change: transform; touch-action: none; cursor: crosshair; user-select: none }
+.action { will-change: opacity; touch-action: none; cursor: crosshair; user-select: none }
 .rippled { filter: url(#broad-ripples) }

@@ -15,7 +15,7 @@ p { margin: 0; line-height: 1.85; white-space: nowrap }
 .owner { display: flex; justify-content: space-between }
 .owner b { color: color-mix(in oklab, var(--own), white 45%) }
 .owner span { opacity: 0.75 }
-.screen { position: relative; overflow: hidden; border-radius: 3cqw; will-change: transform }
+.screen { position: relative; overflow: hidden; border-radius: 3cqw }
 .verdict { text-align: center }
 .perfect .body { box-shadow: 0 0 0 3px var(--gold), 0 0 26px 6px var(--gold) }
 .perfect .verdict { color: var(--gold) }

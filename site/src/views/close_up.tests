@@ -1,0 +1,34 @@
+import test_tabs { css, role }
+
+import ../helpers { finished, place_of }
+
+with test_tabs
+
+test "a picture opens larger, and Escape closes only that" {
+  tab = finished()
+  in_album = place_of(tab, ".prints li:nth-child(2) .bird")
+  tab.click("Open picture 2")
+  expect tab.is_visible(role(:dialog, "Odile's picture"))
+  expect place_of(tab, ".enlargement .bird") == in_album
+  expect tab.has_text(css(".facts"), "Odile's lens was 1.05 m above the water")
+
+  tab.press("escape")
+  expect not tab.is_visible(css(".close-up")) and tab.count(css(".print")) == 6
+}
+
+test "the wider view rings the bird and her reflection" {
+  tab = finished()
+  tab.click("Open picture 1")
+  for (mark, drawing) in [(".of-bird", ".bird"), (".of-reflection", ".mirrored-bird")] {
+    place = place_of(tab, ".wider {drawing}")
+    for (name, expected) in [("cx", place.x), ("cy", place.y)] {
+      drawn = tab.attribute(css(mark), name)?.to_float() else panic("{mark} has no {name}")
+      expect drawn.is_near(expected, 0.1)
+    }
+  }
+}
+
+test "the wider view grows to take in a bird that's far from the frame" {
+  expect view_box(Pixel { x: 100.0, y: 50.0 }, Pixel { x: 100.0, y: 250.0 }) == "-100 -50 400 400"
+  expect view_box(Pixel { x: 600.0, y: -40.0 }, Pixel { x: 600.0, y: 340.0 }) == "-50 -200 700 700"
+}
