@@ -7,11 +7,15 @@ import ./rules/swallow { ticks_a_second }
 import ./rules/tour
 import ./rules/wake { Wake }
 import ./saved
+import ./sound
 
 const tick_ms = 1000.0 / F64(ticks_a_second)
 
 // A stall counts for no more than this, so that nobody loses a picture to one.
 const longest_frame_ms = 100.0
+
+// The beeps come this long before a click, so that the three fall on a beat.
+const ticks_of_warning = [ticks_a_second, ticks_a_second / 2]
 
 // While she warms up, the viewfinders work but nobody clicks.
 pub type Phase = warming_up | flying | paused | finished
@@ -40,6 +44,7 @@ pub fn choose(chosen: Outing) {
 }
 
 pub fn start() {
+  sound.wake_up()
   controls.let_go()
   @round = Round(@plan)
   @wake = Wake()
@@ -64,8 +69,13 @@ fn finish() {
 fn tick() {
   is_touring = @phase == :warming_up and not controls.has_steered
   wish = if is_touring { tour.wish(@round) } else { controls.wish(@round.swallow.position()) }
+  (pictures_before, was_rippled) = (@round.album.size, @round.is_rippled())
   @round.advance(wish)
   @wake.follow(@round.swallow, @round.tick)
+
+  if @round.is_rippled() and not was_rippled { sound.splash() }
+  for photo in @round.album[pictures_before..] { sound.shutter(photo.stars()) }
+  if @next_click is some(click) and ticks_of_warning.has(click - @round.tick) { sound.beep() }
 }
 
 task fly {

@@ -22,6 +22,9 @@ pub fn swallow_at(tab: BrowserTab) -> Point {
 pub fn take_off(outing: Str = "First light", frame_rate: Int = 20) -> BrowserTab {
   tab = open_tab("/")
   tab.set_frame_rate(frame_rate)
+
+  // A test that makes a sound has to run in Chromium, which is much slower.
+  if tab.attribute("Sound", "aria-pressed") == "true" { tab.click("Sound") }
   tab.click(outing)
   tab.click("Take off")
   tab

@@ -59,3 +59,14 @@ test "a memory that can't be read is like none" {
   tab.reload()
   expect scores(tab)[0] == "6 pictures" and tab.count(css(".guide")) == 4
 }
+
+test "the sound can be turned on and off in the middle of a round, and stays off" {
+  tab = take_off(frame_rate: 10)
+  tab.click("Sound")
+  wait(6s)
+  expect tab.count(css(".film .stars")) == 1 and tab.attribute("Sound", "aria-pressed") == "true"
+  tab.click("Sound")
+  tab.reload()
+  expect tab.attribute("Sound", "aria-pressed") == "false"
+  expect tab.attribute("Guides", "aria-pressed") == "true"
+}

@@ -26,9 +26,10 @@ pub view Scene(photo: Photo) {
   <g class.rippled={photo.is_rippled}>
     <Sky camera={@viewer} is_mirrored={true}/>
     <Buildings camera={@viewer} is_mirrored={true}/>
-    <g class.scattered={photo.is_rippled}>
+    // Ripples leave a trace of something as large as the tower, but nothing of a swallow.
+    if not photo.is_rippled {
       <Bird camera={@viewer} pose={photo.bird} is_mirrored={true}/>
-    </g>
+    }
     <Props camera={@viewer} all={photo.props} is_mirrored={true}/>
   </g>
   <Sky camera={@viewer}/>

@@ -55,5 +55,7 @@
 .film .next { background: color-mix(in oklab, var(--own), var(--ink) 35%) }
 .total { margin: 0; color: var(--gold); font-size: 1.2rem; font-weight: 700; white-space: nowrap }
 
+.tools { display: flex; gap: 8px }
+
 .tool { display: grid; flex: none; place-content: center; width: 2.5rem; height: 2.5rem; border-radius: 50%; background: #ffffff1c; color: inherit }
 .tool:hover { background: #ffffff38 }

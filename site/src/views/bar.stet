@@ -4,6 +4,7 @@ import icons { Icon }
 import ../game
 import ../rules/outings { Outing }
 import ../saved
+import ../sound
 import ./stars { Stars }
 
 pub view Bar() {
@@ -14,19 +15,8 @@ pub view Bar() {
     } else {
       <Film/>
       <p class="total" role="status">"★ {game.round.stars()} of {game.plan.possible_stars()}"</p>
-      <button class="plain tool" aria-label="Pause" title="Pause (P)" on.click={game.pause()}>
-        <Icon name={icons.pause}/>
-      </button>
     }
-    <button
-      class="plain tool"
-      aria-label="Guides"
-      title="Guides"
-      aria-pressed={saved.shows_guides}
-      on.click={saved.toggle_guides()}
-    >
-      <Icon name={if saved.shows_guides { icons.eye } else { icons.eye_off }}/>
-    </button>
+    <Tools/>
   </footer>
 }
 
@@ -60,4 +50,32 @@ view Outings() {
       </button>
     }
   </div>
+}
+
+view Tools() {
+  <div class="tools">
+    if game.phase != :warming_up {
+      <button class="plain tool" aria-label="Pause" title="Pause (P)" on.click={game.pause()}>
+        <Icon name={icons.pause}/>
+      </button>
+    }
+    <Toggle label="Guides" is_on={saved.shows_guides} on.flip={saved.toggle_guides()}>
+      <Icon name={if saved.shows_guides { icons.eye } else { icons.eye_off }}/>
+    </Toggle>
+    <Toggle label="Sound" is_on={saved.has_sound} on.flip={sound.toggle()}>
+      <Icon name={if saved.has_sound { icons.volume_2 } else { icons.volume_x }}/>
+    </Toggle>
+  </div>
+}
+
+view Toggle(label: Str, is_on: Bool, on.flip, children: view()) {
+  <button
+    class="plain tool"
+    aria-label={label}
+    title={label}
+    aria-pressed={is_on}
+    on.click={on.flip()}
+  >
+    children()
+  </button>
 }

@@ -49,6 +49,8 @@ view WiderView(photo: Photo) {
     <path class="veil" d="M-2000 -2000H2000V2000H-2000zM0 0H{photo_width}V{photo_height}H0z"/>
     <rect class="frame" width={photo_width} height={photo_height}/>
     <circle class="mark of-bird" cx={@bird.x} cy={@bird.y} r={@radius}/>
-    <circle class="mark of-reflection" cx={@reflection.x} cy={@reflection.y} r={@radius}/>
+    if not photo.is_rippled {
+      <circle class="mark of-reflection" cx={@reflection.x} cy={@reflection.y} r={@radius}/>
+    }
   </svg>
 }

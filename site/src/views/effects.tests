@@ -10,12 +10,12 @@ test "a skim ripples the water in every viewfinder, until it calms" {
   wait(1s)
   expect tab.texts(css(".viewfinder .verdict")) == ["Ripples", "Ripples", "Ripples", "Ripples"]
   expect tab.count(css(".ring")) > 0 and tab.count(css(".rippled")) == 5
-  expect not tab.is_visible(css(".mirrored-bird"))
+  expect tab.count(css(".mirrored-bird")) == 0
 
   tab.key_up("down")
   tab.key_down("up")
   wait(3500ms)
-  expect not tab.is_visible("Ripples") and tab.is_visible(css(".mirrored-bird"))
+  expect not tab.is_visible("Ripples") and tab.count(css(".mirrored-bird")) == 5
   expect tab.count(css(".ring")) == 0 and tab.count(css(".rippled")) == 0
 }
 
