@@ -76,3 +76,18 @@ h1, h2 { font-family: var(--font-heading) }
 
 /* A gradient stops working inside `display: none`, so the shared drawings take up no room instead. */
 .drawings { position: absolute; width: 0; height: 0 }
+
+/* In an upright window, the viewfinders go in a row under the stage. */
+@media (aspect-ratio < 1.1) {
+  .game {
+    grid-template:
+      "welcome welcome welcome welcome" auto
+      "stage stage stage stage" minmax(0, 1fr)
+      "pip odile kenji marisol" auto
+      "bar bar bar bar" auto;
+    grid-template-columns: repeat(4, minmax(0, 1fr));
+    column-gap: 8px;
+  }
+
+  .game > .viewfinder { justify-self: center; width: min(100%, 12dvh); margin-bottom: 10px }
+}

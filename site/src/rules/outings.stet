@@ -7,10 +7,10 @@ import ./tourists { Tourist }
 
 pub table Outing | title: Str       | advice: Str {
   dawn           | "First light"    | "Watch the fingers, and pass just above each frame."
-  morning        | "Balloons"       | "A balloon can block a reflection as easily as a view. Find the gaps."
-  noon           | "After the rain" | "Odile and Kenji have zoomed in. Hide from them low down, but don't skim."
-  evening        | "The festival"   | "They've started clicking in pairs. Be where both will find you."
-  dusk           | "Lanterns"       | "The light is going, and everyone is in a hurry. Think one click ahead."
+  morning        | "Balloons"       | "A balloon can block a reflection. Find the gaps."
+  noon           | "After the rain" | "Odile and Kenji have zoomed in. Hide behind things."
+  evening        | "The festival"   | "Some click in pairs. Be where both will find you."
+  dusk           | "Lanterns"       | "Everyone is in a hurry now. Think one click ahead."
 }
 
 pub fn Outing.next(self) -> Outing? { Outing.all.get(Int(self) + 1) }

@@ -23,6 +23,21 @@ test "everyone gets a turn" (outing: Outing, tourist: Tourist) {
   expect outing.plan().clicks.any(click => click.tourist == tourist)
 }
 
+test "those who click together share plenty of sweet spots" {
+  for outing in Outing.all {
+    plan = outing.plan()
+    for click in plan.clicks {
+      var shared = sweet_spots(plan, click.tourist)
+      for other in plan.first_to_click_after(click.tick - 1) {
+        theirs = sweet_spots(plan, other)
+        shared.retain(spot => theirs.has(spot))
+      }
+
+      expect shared.size >= 40
+    }
+  }
+}
+
 fn Round.steer_to(edit self, goal: Point) {
   @advance(Heading.along(goal.x - @swallow.x, goal.y - @swallow.y))
 }

@@ -11,7 +11,7 @@
 
 .album[open] { display: flex; flex-direction: column; gap: 0 }
 header, footer { flex: none; margin: 0; padding: 1rem 1.75rem }
-header { display: flex; align-items: center; justify-content: space-between; gap: 1rem }
+header { display: flex; align-items: center; justify-content: space-between; flex-wrap: wrap; gap: 0.4rem 1rem }
 footer { position: static; justify-content: end; border-top: 1px solid #1d224020; background: none }
 h2 { font-size: 2rem; line-height: 1.1 }
 .score { margin: 0; color: #9c5f00; font: 700 1.8rem var(--font-heading); white-space: nowrap }

@@ -59,3 +59,22 @@
 
 .tool { display: grid; flex: none; place-content: center; width: 2.5rem; height: 2.5rem; border-radius: 50%; background: #ffffff1c; color: inherit }
 .tool:hover { background: #ffffff38 }
+
+@media (width < 60rem) and (aspect-ratio < 1.1) {
+  .bar { flex-wrap: wrap; min-height: 7.4rem; padding-inline: 10px }
+  .outings, .film { flex: 0 0 100%; justify-content: center }
+}
+
+@media (width < 60rem) {
+  .outings { gap: 6px }
+  .outing { padding: 4px 1px; font-size: 0.72rem; line-height: 1.2 }
+  .outing small { font-size: 0.68rem }
+  .start { height: 2.6rem }
+  .film { gap: 2px }
+  .film li { height: 2.4rem; font-size: 0.62rem }
+  .film b { max-width: 100%; overflow: hidden; font-size: 0.9em; font-weight: 400; letter-spacing: -0.03em }
+}
+
+@media (height < 30rem) {
+  .bar { min-height: 50px; padding-block: 4px; gap: 10px }
+}

@@ -16,6 +16,7 @@
   width: min(100vw - 5rem, max(11rem, var(--tall) * 2 / 3));
   margin: 0;
   padding: 10px;
+  outline: none;
   background: white;
   box-shadow: 0 3px 12px #4a352055;
 }

@@ -16,7 +16,8 @@ pub view CloseUp(photo: Photo, on.close) {
     aria-label="{photo.tourist.title}'s picture"
     on.close={on.close()}
   >
-    <div class="enlargement"><Picture photo={photo}/></div>
+    // The focus starts here, so that a phone doesn't scroll down to the button.
+    <div class="enlargement" tabindex="-1" autofocus><Picture photo={photo}/></div>
     <div class="notes">
       <h2>{words.verdict(photo)} " " <Stars count={photo.stars()}/></h2>
       <p>{words.explanation(photo)}</p>
@@ -24,7 +25,7 @@ pub view CloseUp(photo: Photo, on.close) {
       <p class="facts">
         "The same instant, without the frame. "
         "{photo.tourist.title}'s lens was {photo.tourist.height.to_fixed(2)} m above the water, "
-        "and the swallow was {photo.bird.position.y.to_fixed(2)} m."
+        "and the swallow was {photo.bird.position.y.to_fixed(2)} m up."
       </p>
       <button on.click={on.close()}>"Back to the album"</button>
     </div>

@@ -14,3 +14,7 @@ svg {
 
 .action { will-change: opacity; touch-action: none; cursor: crosshair; user-select: none }
 .rippled { filter: url(#broad-ripples) }
+
+@media (aspect-ratio < 1.1) {
+  .stage { margin-inline: -12px }
+}

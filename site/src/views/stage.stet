@@ -81,7 +81,7 @@ view Action() {
     <Props camera={spectator} all={game.plan.props}/>
     if saved.shows_guides { <Guides/> }
     // The player can always see her, even behind a prop or a guide.
-    <g opacity="0.7"><Bird camera={spectator} pose={@pose}/></g>
+    <g opacity="0.85"><Bird camera={spectator} pose={@pose}/></g>
     for tourist in Tourist.all { <Person camera={spectator} tourist={tourist}/> }
     <Awards/>
   </svg>

@@ -24,3 +24,10 @@ p { margin: 0; line-height: 1.85; white-space: nowrap }
 .flash { position: absolute; inset: 0; background: white; animation: fade 0.45s ease-out both }
 @keyframes fade { from { opacity: 0.9 } to { opacity: 0 } }
 @media (prefers-reduced-motion: reduce) { .flash { visibility: hidden } }
+
+/* A small viewfinder has room for only a name above, and needs two lines for a verdict. */
+@container (width < 120px) {
+  .owner { justify-content: center; line-height: 1.5 }
+  .owner span { display: none }
+  .verdict { display: grid; place-content: center; height: 2.4em; line-height: 1; white-space: normal }
+}
