@@ -1,3 +1,5 @@
+import widgets/tooltips
+
 import ./art/bird
 import ./art/picture
 import ./art/town
@@ -33,6 +35,7 @@ view Page() {
     if game.phase == :warming_up { <Welcome/> }
     for tourist in Tourist.all { <Viewfinder tourist={tourist}/> }
     <Bar/>
+    <tooltips.Tooltips/>
     if game.phase == :paused { <Paused/> }
     if game.phase == :finished { <Album/> }
   </main>

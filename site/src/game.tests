@@ -31,7 +31,7 @@ test "two who click together both count down, and both get a picture" {
   expect tab.texts(css(".viewfinder.next .owner b")) == ["Odile", "Kenji"]
   expect tab.count(css(".countdown")) == 2
   wait(3s)
-  expect pictures_taken(tab) == 3
+  expect pictures_taken(tab) == 3 and tab.count(css(".award")) == 2
 }
 
 fn button_top(tab: BrowserTab, name: Str) -> F64 {

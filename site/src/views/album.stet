@@ -9,7 +9,7 @@ import ./close_up { CloseUp }
 import ./stars { Stars }
 
 pub view Album() {
-  var opened: Photo? = none
+  var opened: Size? = none
   live photos = game.round.album
   live perfect = @photos.count(photo => photo.stars() == most_stars)
 
@@ -25,12 +25,14 @@ pub view Album() {
     </header>
     <ol class="prints" style.--columns={if @photos.size <= 6 { 6 } else { @photos.size / 2 }}>
       for i, photo in @photos key i {
-        <li style.--order={i}><Print photo={photo} number={i + 1} on.open={@opened = photo}/></li>
+        <li style.--order={i}><Print photo={photo} number={i + 1} on.open={@opened = i}/></li>
       }
     </ol>
     <Choices/>
   </dialog.AlertDialog>
-  if @opened is some(opened) { <CloseUp photo={opened} on.close={@opened = none}/> }
+  if @opened is some(opened) {
+    <CloseUp photos={@photos} first={opened} on.close={@opened = none}/>
+  }
 }
 
 view Print(photo: Photo, number: Int, on.open) {

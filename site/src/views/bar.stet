@@ -55,7 +55,13 @@ view Outings() {
 view Tools() {
   <div class="tools">
     if game.phase != :warming_up {
-      <button class="plain tool" aria-label="Pause" title="Pause (P)" on.click={game.pause()}>
+      <button
+        class="plain tool"
+        aria-label="Pause"
+        data-tip="Pause"
+        data-tip-keys="P"
+        on.click={game.pause()}
+      >
         <Icon name={icons.pause}/>
       </button>
     }
@@ -72,7 +78,7 @@ view Toggle(label: Str, is_on: Bool, on.flip, children: view()) {
   <button
     class="plain tool"
     aria-label={label}
-    title={label}
+    data-tip="Turn the {label.lower_ascii()} {if is_on { "off" } else { "on" }}"
     aria-pressed={is_on}
     on.click={on.flip()}
   >

@@ -13,13 +13,15 @@
 
 .enlargement {
   align-self: center;
-  width: min(100vw - 5rem, max(11rem, var(--tall) * 2 / 3));
+  width: min(100vw - 5rem, max(11rem, var(--tall) * 0.63));
   margin: 0;
-  padding: 10px;
-  outline: none;
+  padding: 10px 10px 46px;
   background: white;
   box-shadow: 0 3px 12px #4a352055;
 }
+
+/* The buttons go on the print's border, where they can't cover the bird. */
+.enlargement :global(.zoomable-buttons) { inset: auto 0 -39px auto }
 
 .notes { display: grid; align-content: space-between; gap: 0.5rem; width: min(100vw - 5rem, max(17rem, var(--tall) - 13rem)); margin: 0 }
 h2 { margin: 0; font-size: 1.5rem; font-style: italic }

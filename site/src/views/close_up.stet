@@ -1,4 +1,5 @@
 // One picture from the album, enlarged, beside a wider view that shows what its frame left out.
+import extra/zoomable { Zoomable }
 import widgets/dialog
 
 import ../art/picture { Picture, Scene }
@@ -10,26 +11,36 @@ import ./stars { Stars }
 
 const margin = 50.0
 
-pub view CloseUp(photo: Photo, on.close) {
+pub view CloseUp(photos: [Photo], first: Size, on.close) {
+  var shown = first
+  live photo = photos[@shown]
+
   <dialog.Dialog
     class="close-up"
-    aria-label="{photo.tourist.title}'s picture"
+    aria-label="{@photo.tourist.title}'s picture"
     on.close={on.close()}
   >
-    // The focus starts here, so that a phone doesn't scroll down to the button.
-    <div class="enlargement" tabindex="-1" autofocus><Picture photo={photo}/></div>
+    <div class="enlargement">
+      <Zoomable label="The pictures" index={@shown} count={photos.size} on.swipe={@shown = value}>
+        <Picture photo={@photo}/>
+      </Zoomable>
+    </div>
     <div class="notes">
-      <h2>{words.verdict(photo)} " " <Stars count={photo.stars()}/></h2>
-      <p>{words.explanation(photo)}</p>
-      <WiderView photo={photo}/>
-      <p class="facts">
-        "The same instant, without the frame. "
-        "{photo.tourist.title}'s lens was {photo.tourist.height.to_fixed(2)} m above the water, "
-        "and the swallow was {photo.bird.position.y.to_fixed(2)} m up."
-      </p>
+      <Notes photo={@photo}/>
       <button on.click={on.close()}>"Back to the album"</button>
     </div>
   </dialog.Dialog>
+}
+
+view Notes(photo: Photo) {
+  <h2>{words.verdict(photo)} " " <Stars count={photo.stars()}/></h2>
+  <p>{words.explanation(photo)}</p>
+  <WiderView photo={photo}/>
+  <p class="facts">
+    "The same instant, without the frame. "
+    "{photo.tourist.title}'s lens was {photo.tourist.height.to_fixed(2)} m above the water, "
+    "and the swallow was {photo.bird.position.y.to_fixed(2)} m up."
+  </p>
 }
 
 // The smallest square that takes in the frame, the bird and her reflection, with a margin.

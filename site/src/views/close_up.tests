@@ -16,6 +16,13 @@ test "a picture opens larger, and Escape closes only that" {
   expect not tab.is_visible(css(".close-up")) and tab.count(css(".print")) == 6
 }
 
+test "the arrow keys leaf through the pictures" {
+  tab = finished()
+  tab.click("Open picture 2")
+  tab.press("right")
+  expect tab.has_text(css(".facts"), "Pip's lens was 0.20 m above the water")
+}
+
 test "the wider view rings the bird and her reflection" {
   tab = finished()
   tab.click("Open picture 1")
