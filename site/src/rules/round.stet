@@ -55,6 +55,9 @@ pub fn Round.advance(edit self, wish: Heading?) {
   // were.
   claim identical(@album, old @album + clicking.map(click => @viewfinder(click.tourist)))
 
+  // She moves on, whatever the player wishes.
+  claim (@swallow.x - old @swallow.x).abs() >= 0.006 or (@swallow.y - old @swallow.y).abs() >= 0.006
+
   // A skim ripples the water for everyone, and nothing else does.
   claim if @swallow.is_skimming() {
     every tourist: Tourist { @viewfinder(tourist).stars() == 0 }

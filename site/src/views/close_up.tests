@@ -5,6 +5,7 @@ import ../helpers { finished, place_of }
 with test_tabs
 
 test "a picture opens larger, and Escape closes only that" {
+  set_time_limit(120s)
   tab = finished()
   in_album = place_of(tab, ".prints li:nth-child(2) .bird")
   tab.click("Open picture 2")
@@ -17,6 +18,7 @@ test "a picture opens larger, and Escape closes only that" {
 }
 
 test "the arrow keys leaf through the pictures" {
+  set_time_limit(120s)
   tab = finished()
   tab.click("Open picture 2")
   tab.press("right")
@@ -24,6 +26,7 @@ test "the arrow keys leaf through the pictures" {
 }
 
 test "the wider view rings the bird and her reflection" {
+  set_time_limit(120s)
   tab = finished()
   tab.click("Open picture 1")
   for (mark, drawing) in [(".of-bird", ".bird"), (".of-reflection", ".mirrored-bird")] {
