@@ -33,3 +33,13 @@ test "the bird that's drawn is turned the way she flies, and as large as she's j
   wait(700ms)
   expect (tab.attribute(css(".action > .bird"), "transform") else "").ends_with("rotate(-90.0)")
 }
+
+test "her wings are drawn folding as she beats them" {
+  tab = take_off(frame_rate: 60)
+  wings = css(".odile .picture .bird use:first-child")
+  expect tab.attribute(wings, "transform") == "scale(1 1.00)"
+
+  // In level flight she beats 2.6 times a second, so they're narrowest after 0.19 s.
+  wait(210ms)
+  expect (tab.attribute(wings, "transform") else "").starts_with("scale(1 0.6")
+}

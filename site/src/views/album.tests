@@ -32,7 +32,9 @@ test "the album holds the pictures that were actually taken, and adds up their s
   set_time_limit(120s)
   tab = take_off(frame_rate: 10)
   tab.point_at(css(".action"), 770.0, 275.5)
-  wait(31s)
+  wait(6s)
+  expect tab.texts(css(".award")) == ["★★☆ A glimpse"]
+  wait(25s)
 
   photos = circling(:dawn, 2.0, 3.4)
   expect tab.texts(css(".caption b")) == photos.map(photo => words.verdict(photo))

@@ -38,3 +38,13 @@ test "the verdicts follow her across the square" {
   expect tab.texts(css(".viewfinder .verdict"))
     == ["No bird", "No bird", "Seen twice", "Seen twice"]
 }
+
+test "a viewfinder glows only while its picture would be perfect" {
+  tab = take_off(outing: "The festival")
+  wait(500ms)
+  expect tab.count(css(".perfect")) == 0
+
+  // She's now at (0, 2), where the banner hides her from the two in the middle.
+  wait(1100ms)
+  expect tab.texts(css(".perfect .owner b")) == ["Odile", "Kenji"]
+}
