@@ -73,3 +73,18 @@ test "every outing can be flown perfectly" {
     expect round.stars() == outing.plan().possible_stars()
   }
 }
+
+fn close_pictures(outing: Outing) -> List<Tourist> {
+  var round = Round(outing.plan())
+  while not round.is_over() { round.advance(none) }
+  Tourist.all.filter(
+    tourist => round.album.any(photo => photo.tourist == tourist and photo.framing == :close)
+  )
+}
+
+test "the album has close pictures from just those who have zoomed in" {
+  expect close_pictures(:dawn).is_empty() and close_pictures(:morning).is_empty()
+  expect close_pictures(:noon) == [:odile, :kenji]
+  expect close_pictures(:evening) == [:odile]
+  expect close_pictures(:dusk) == [:odile, :marisol]
+}

@@ -32,6 +32,7 @@ pub const most_stars = 3
 
 pub fn Photo.camera(self) -> Camera {
   claim identical(result.lens, @tourist.lens())
+  claim identical(result, @tourist.camera(@framing))
 
   @tourist.camera(@framing)
 }

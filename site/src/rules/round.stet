@@ -21,8 +21,14 @@ pub type Round {
   // There's exactly one picture for each click so far.
   claim @album.size == @plan.clicks.count(click => click.tick <= @tick)
   claim 0 <= @ticks_until_calm <= ripple_ticks
+  // Every picture has the props and the framing that were settled for this round.
+  claim every photo in @album {
+    identical(photo.props, @plan.props)
+      and (photo.framing == :close) == @plan.zoomed_in.has(photo.tourist)
+  }
 
 pub fn Round.new(plan: Plan) -> Round {
+  claim identical(result.plan, plan) and result.tick == 0
   claim result.album.is_empty() and not result.is_rippled()
 
   Round { plan, tick: 0, swallow: Swallow(-5.0, 2.0, rightward), ticks_until_calm: 0, album: [] }
@@ -40,7 +46,11 @@ pub fn Round.is_over(self) -> Bool {
 // What a tourist sees at this instant.
 pub fn Round.viewfinder(self, tourist: Tourist) -> Photo {
   claim result.tourist == tourist and identical(result.camera().lens, tourist.lens())
+  claim (result.framing == :close) == @plan.zoomed_in.has(tourist)
+
+  // Her angle and her wings decide the stars too, so it has her whole pose.
   claim identical(result.bird.position, @swallow.position())
+  claim identical(result.bird, @swallow.pose())
   claim identical(result.props, @plan.props) and result.is_rippled == @is_rippled()
 
   @plan.photo(tourist, @swallow.pose(), @is_rippled())

@@ -52,3 +52,13 @@ test "a skim spoils everyone's reflection, until two and a half seconds after sh
   round.run(1)
   expect Tourist.all.all(tourist => not round.viewfinder(tourist).is_rippled)
 }
+
+test "a picture has her as she was turned at the shutter, and her wings as they were" {
+  // Her wings start open, and in level flight they're narrowest 46 ticks later.
+  var round = round_with([(46, :pip), (286, :pip)])
+  round.run(46)
+  round.run(240, wish: Heading.along(1.0, 1.0))
+  [level, climbing] = round.album else panic("two clicks should make two pictures")
+  expect level.bird.angle == 0.0 and level.bird.spread.is_near(0.6, 0.001)
+  expect climbing.bird.angle.to_degrees().is_near(45.0, 1e-6)
+}

@@ -37,6 +37,7 @@ pub type Swallow {
 }
   claim -reach <= @x <= reach and floor <= @y <= ceiling
   claim slowest <= @speed <= fastest
+  claim 0.0 <= @wingbeat <= tau
 
 pub fn Swallow.new(x: F64, y: F64, heading: Heading) -> Swallow {
   require -reach <= x <= reach, floor <= y <= ceiling
@@ -44,10 +45,18 @@ pub fn Swallow.new(x: F64, y: F64, heading: Heading) -> Swallow {
   Swallow { x, y, heading, speed: cruising, wingbeat: 0.0 }
 }
 
-pub fn Swallow.position(self) -> Point { Point { x: @x, y: @y } }
+pub fn Swallow.position(self) -> Point {
+  claim result.x == @x and result.y == @y and result.z == 0.0
+
+  Point { x: @x, y: @y }
+}
 
 pub fn Swallow.pose(self) -> Pose {
   claim identical(result.position, @position())
+  claim identical(result.angle, @heading.angle())
+
+  // Her wings never open wider than the guides leave room for. The prover can't follow a cosine.
+  tested claim 0.6 <= result.spread <= 1.0
 
   Pose { position: @position(), angle: @heading.angle(), spread: 0.8 + 0.2 * @wingbeat.cos() }
 }

@@ -12,10 +12,25 @@ pub table Tourist | title: Str | x: F64 | height: F64 | z: F64 | wide_span: F64 
 // A wide picture has spare water below the tower's reflection, and a close one has next to none.
 pub type Framing = wide | close
 
-pub fn Tourist.lens(self) -> Point { Point { x: @x, y: @height, z: @z } }
+pub fn Tourist.lens(self) -> Point {
+  claim result.x == @x and result.y == @height and result.z == @z
+
+  Point { x: @x, y: @height, z: @z }
+}
 
 pub fn Tourist.camera(self, framing: Framing) -> Camera {
   claim identical(result.lens, @lens())
+  claim if framing == :wide { identical(result, Camera.framing_tower(@lens(), @wide_span)) }
+  claim if framing == :close {
+    identical(result, Camera.framing_tower(@lens(), @close_span))
+  }
 
   Camera.framing_tower(@lens(), if framing == :wide { @wide_span } else { @close_span })
+}
+
+// Zooming in makes everything larger, and no two tourists frame from the same height.
+claim every tourist: Tourist { tourist.camera(:close).zoom > tourist.camera(:wide).zoom }
+
+claim every one: Tourist {
+  every other: Tourist { one == other or (one.lens().y - other.lens().y).abs() >= 0.2 }
 }
