@@ -7,6 +7,7 @@ import ./tourists { Tourist }
 
 // How long the water takes to calm after a skim.
 pub const ripple_ticks = 5 * ticks_a_second / 2
+claim F64(ripple_ticks) / F64(ticks_a_second) == 2.5
 
 // The round goes on this long after the last click, so that the last picture can be seen.
 const closing_ticks = 3 * ticks_a_second / 2
@@ -34,7 +35,11 @@ pub fn Round.new(plan: Plan) -> Round {
   Round { plan, tick: 0, swallow: Swallow(-5.0, 2.0, rightward), ticks_until_calm: 0, album: [] }
 }
 
-pub fn Round.is_rippled(self) -> Bool { @ticks_until_calm > 0 }
+pub fn Round.is_rippled(self) -> Bool {
+  claim result == (@ticks_until_calm != 0)
+
+  @ticks_until_calm > 0
+}
 
 pub fn Round.is_over(self) -> Bool {
   // No click is left out of the album.
@@ -65,8 +70,12 @@ pub fn Round.advance(edit self, wish: Heading?) {
   // were.
   claim identical(@album, old @album + clicking.map(click => @viewfinder(click.tourist)))
 
-  // She moves on, whatever the player wishes.
+  // She flies for just one tick, as she's steered. Whatever the player wishes, she neither hovers
+  // nor jumps.
+  claim identical(@swallow, flown(old @swallow, wish))
   claim (@swallow.x - old @swallow.x).abs() >= 0.006 or (@swallow.y - old @swallow.y).abs() >= 0.006
+  claim (@swallow.x - old @swallow.x).abs() <= 0.025
+    and (@swallow.y - old @swallow.y).abs() <= 0.025
 
   // A skim ripples the water for everyone, and nothing else does.
   claim if @swallow.is_skimming() {
@@ -87,6 +96,12 @@ pub fn Round.advance(edit self, wish: Heading?) {
   taken = @plan.clicks.filter(click => click.tick == now).map(click => @viewfinder(click.tourist))
   @album.append(taken)
   @tick = now
+}
+
+spec fn flown(start: Swallow, wish: Heading?) -> Swallow {
+  var swallow = start
+  swallow.fly(wish)
+  swallow
 }
 
 pub fn Round.stars(self) -> Int { @album.sum(photo => photo.stars()) }

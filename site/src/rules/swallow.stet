@@ -61,7 +61,11 @@ pub fn Swallow.pose(self) -> Pose {
   Pose { position: @position(), angle: @heading.angle(), spread: 0.8 + 0.2 * @wingbeat.cos() }
 }
 
-pub fn Swallow.is_skimming(self) -> Bool { @y < skim_height and puddle.is_below(@position()) }
+pub fn Swallow.is_skimming(self) -> Bool {
+  claim result == (@y < 0.5 and puddle.is_below(Point { x: @x, y: @y }))
+
+  @y < skim_height and puddle.is_below(@position())
+}
 
 // Flies for one tick, turning toward the heading that's wished for, if there is one.
 pub fn Swallow.fly(edit self, wish: Heading?) {
@@ -71,12 +75,21 @@ pub fn Swallow.fly(edit self, wish: Heading?) {
   // Nor can she jump.
   claim (@x - old @x).abs() <= 0.025 and (@y - old @y).abs() <= 0.025
 
+  // She goes the way that she ends up facing, at her speed.
+  claim (@x - old @x - @heading.x * @speed / 240.0).abs() <= 1e-9
+  claim (@y - old @y - @heading.y * @speed / 240.0).abs() <= 1e-9
+
   @heading = @next_heading(wish)
   @change_speed()
   @move()
+  @wingbeat = @next_wingbeat()
+}
 
-  // She beats her wings hard in a climb, and all but glides in a dive.
-  @wingbeat = (@wingbeat + tau * (2.6 + 2.2 * @heading.y) * tick_seconds).floor_mod(tau)
+// She beats her wings hard in a climb, and all but glides in a dive.
+fn Swallow.next_wingbeat(self) -> F64 {
+  claim 0.0 <= result <= tau
+
+  (@wingbeat + tau * (2.6 + 2.2 * @heading.y) * tick_seconds).floor_mod(tau)
 }
 
 // She turns as wished, unless that would leave her no room to turn from an edge.
@@ -121,6 +134,8 @@ fn Swallow.change_speed(edit self) {
 fn Swallow.move(edit self) {
   claim (@x - old @x).abs() >= 0.006 or (@y - old @y).abs() >= 0.006
   claim (@x - old @x).abs() <= 0.025 and (@y - old @y).abs() <= 0.025
+  claim (@x - old @x - @heading.x * @speed / 240.0).abs() <= 1e-9
+  claim (@y - old @y - @heading.y * @speed / 240.0).abs() <= 1e-9
 
   stride = @stride()
   if (@x + @heading.x * stride).abs() > reach { @heading = @heading.flipped_across() }
