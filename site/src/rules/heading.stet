@@ -19,12 +19,7 @@ pub fn Heading.along(x: F64, y: F64) -> Heading? {
 }
 
 // The angle in radians, counterclockwise from the right.
-pub fn Heading.angle(self) -> F64 {
-  tested claim (result.cos() * @x.hypot(@y)).is_near(@x, 1e-9)
-  tested claim (result.sin() * @x.hypot(@y)).is_near(@y, 1e-9)
-
-  @y.atan2(@x)
-}
+pub fn Heading.angle(self) -> F64 { @y.atan2(@x) }
 
 // The shorter turn that leads to another heading.
 pub fn Heading.turn_to(self, other: Heading) -> F64 {

@@ -78,11 +78,17 @@ pub fn Photo.grade(self) -> Grade {
 
 pub fn Photo.stars(self) -> Int {
   spec bird = @bird.landmarks()
-  claim 0 <= result <= most_stars
+  claim 0 <= result <= 3
 
   // The best photograph has all of the bird in the water, and none of her in the sky.
-  claim (result == most_stars)
-    == (every point in bird { @reflects(point) and not @shows_directly(point) })
+  claim (result == 3) == (every point in bird { @reflects(point) and not @shows_directly(point) })
+
+  // The next best has her middle in the water but not all of her, and still none of her in the sky.
+  claim (result == 2)
+    == (@reflects(@bird.position)
+      and (any point in bird { @reflects(point) })
+      and (any point in bird { not @reflects(point) })
+      and (every point in bird { not @shows_directly(point) }))
 
   // A picture earns something just when some of her is in the water.
   claim (result > 0) == (any point in bird { @reflects(point) })

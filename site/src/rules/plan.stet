@@ -17,9 +17,20 @@ pub fn Plan.photo(self, tourist: Tourist, bird: Pose, is_rippled: Bool) -> Photo
   Photo { tourist, framing: @framing(tourist), props: @props, bird, is_rippled }
 }
 
-pub fn Plan.possible_stars(self) -> Int { @clicks.size * most_stars }
+pub fn Plan.possible_stars(self) -> Int {
+  claim result == 3 * @clicks.size
+
+  @clicks.size * most_stars
+}
 
 pub fn Plan.first_click_after(self, tick: Int) -> Int? {
+  claim (result is none) == (every click in @clicks { click.tick <= tick })
+  claim if result is some(soonest) {
+    soonest > tick
+      and (any click in @clicks { click.tick == soonest })
+      and (every click in @clicks { click.tick <= tick or click.tick >= soonest })
+  }
+
   @clicks.map(click => click.tick).filter(later => later > tick).min()
 }
 

@@ -30,7 +30,7 @@ pub type Round {
 
 pub fn Round.new(plan: Plan) -> Round {
   claim identical(result.plan, plan) and result.tick == 0
-  claim result.album.is_empty() and not result.is_rippled()
+  claim result.album.is_empty() and result.stars() == 0 and not result.is_rippled()
 
   Round { plan, tick: 0, swallow: Swallow(-5.0, 2.0, rightward), ticks_until_calm: 0, album: [] }
 }
@@ -44,6 +44,9 @@ pub fn Round.is_rippled(self) -> Bool {
 pub fn Round.is_over(self) -> Bool {
   // No click is left out of the album.
   claim if result { @album.size == @plan.clicks.size }
+
+  // Nor is the album kept from the player for more than a second and a half.
+  claim result == (every click in @plan.clicks { @tick - click.tick >= 360 })
 
   @plan.clicks.all(click => click.tick <= @tick - closing_ticks)
 }
@@ -69,6 +72,9 @@ pub fn Round.advance(edit self, wish: Heading?) {
   // Each click adds what's in that tourist's viewfinder, and the earlier pictures stay as they
   // were.
   claim identical(@album, old @album + clicking.map(click => @viewfinder(click.tourist)))
+
+  // The score goes up by just what the new pictures earn.
+  claim @stars() == old @stars() + @album[old @album.size..].sum(photo => photo.stars())
 
   // She flies for just one tick, as she's steered. Whatever the player wishes, she neither hovers
   // nor jumps.
@@ -104,13 +110,30 @@ spec fn flown(start: Swallow, wish: Heading?) -> Swallow {
   swallow
 }
 
-pub fn Round.stars(self) -> Int { @album.sum(photo => photo.stars()) }
+pub fn Round.stars(self) -> Int {
+  // Nobody scores more than the page says is possible.
+  claim 0 <= result <= @plan.possible_stars()
+
+  @album.sum(photo => photo.stars())
+}
 
 // How long until this tourist clicks again, or none if they've finished.
 pub fn Round.seconds_until_click(self, tourist: Tourist) -> F64? {
+  spec theirs = @plan.clicks.filter(click => click.tourist == tourist)
+  claim (result is none) == (every click in theirs { click.tick <= @tick })
+
   to_come = @plan.clicks.filter(click => click.tourist == tourist and click.tick > @tick)
   tick = try to_come.map(click => click.tick).min()
   F64(tick - @tick) / F64(ticks_a_second)
 }
 
-pub fn Round.next_up(self) -> List<Tourist> { @plan.first_to_click_after(@tick) }
+pub fn Round.next_up(self) -> List<Tourist> {
+  // Nobody clicks without having been shown as next, and nobody is shown who won't click next.
+  claim every tourist: Tourist {
+    result.has(tourist) == (any click in @plan.clicks {
+      click.tourist == tourist and @plan.first_click_after(@tick) == click.tick
+    })
+  }
+
+  @plan.first_to_click_after(@tick)
+}
