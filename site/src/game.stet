@@ -1,6 +1,7 @@
 // The game's state, and the loop that keeps it moving.
 import ./controls
 import ./rules/outings { Outing }
+import ./rules/pace { Pace }
 import ./rules/plan { Plan }
 import ./rules/round { Round }
 import ./rules/swallow { ticks_a_second }
@@ -8,11 +9,6 @@ import ./rules/tour
 import ./rules/wake { Wake }
 import ./saved
 import ./sound
-
-const tick_ms = 1000.0 / F64(ticks_a_second)
-
-// A stall counts for no more than this, so that nobody loses a picture to one.
-const longest_frame_ms = 100.0
 
 // The beeps come this long before a click, so that the three fall on a beat.
 const ticks_of_warning = [ticks_a_second, ticks_a_second / 2]
@@ -82,16 +78,11 @@ task fly {
   run while @phase is :warming_up | :flying
 
   var last_frame = await Window.next_frame()
-  var owed_ms = 0.0
+  var pace = Pace()
   loop {
     now = await Window.next_frame()
-    owed_ms += min(now - last_frame, longest_frame_ms)
+    for _ in 0..pace.ticks_for(now - last_frame) { tick() }
     last_frame = now
-    while owed_ms >= tick_ms {
-      owed_ms -= tick_ms
-      tick()
-    }
-
     if @phase == :flying and @round.is_over() { finish() }
   }
 }

@@ -82,6 +82,15 @@ test "leaving the tab pauses the round" {
   expect tab.is_visible(role(:dialog, "Paused")) and pictures_taken(tab) == 0
 }
 
+test "a stalled frame counts for a tenth of a second, so it can't cost a picture" {
+  tab = take_off(frame_rate: 10)
+  wait(4s)
+  expect tab.texts(css(".countdown")) == ["1.5"]
+  tab.set_frame_rate(1)
+  wait(10s)
+  expect pictures_taken(tab) == 0 and tab.texts(css(".countdown")) == ["0.5"]
+}
+
 test "starting over empties the film" {
   tab = take_off()
   wait(6s)
