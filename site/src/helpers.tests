@@ -36,3 +36,41 @@ pub fn finished(outing: Str = "First light") -> BrowserTab {
   wait(40s)
   tab
 }
+
+pub fn path_of(tab: BrowserTab, selector: Str) -> Text {
+  tab.attribute(css(selector), "d") else panic("{selector} isn't a path")
+}
+
+// The numbers in a path or a transform.
+pub fn numbers_in(text: Str) -> List<F64> {
+  var spaced = ""
+  for c in text.bytes { spaced.push(if c.is_digit() or c is '.' | '-' { c } else { ' ' }) }
+  spaced.words().list().map(word => word.to_float() else panic("{word} isn't a number"))
+}
+
+// The transforms of the elements that move a drawing, which are named from the outermost in.
+pub fn transforms(tab: BrowserTab, selectors: [Text]) -> Text {
+  selectors.filter_map(selector => tab.attribute(css(selector), "transform")).join(" ")
+}
+
+// Where a point of a drawing ends up, as a browser would work it out.
+pub fn moved(point: Pixel, by: Str) -> Pixel {
+  var (x, y) = (point.x, point.y)
+  for step in reverse by.split(')').list() {
+    (name, some(arguments)) = step.trim().cut('(') else continue
+    (x, y) = match (name, numbers_in(arguments)) {
+      ("translate", [right, down]) => (x + right, y + down)
+      ("scale", [across, down]) => (x * across, y * down)
+      ("rotate", [degrees]) => {
+        (sine, cosine) = (degrees.to_radians().sin(), degrees.to_radians().cos())
+        (x * cosine - y * sine, x * sine + y * cosine)
+      }
+      else => panic("{step} is an unknown transform")
+    }
+  }
+
+  Pixel { x, y }
+}
+
+// The page rounds what it draws, so this allows a third of a unit.
+pub fn coincide(one: Pixel, other: Pixel) -> Bool { (one.x - other.x).hypot(one.y - other.y) < 0.33 }

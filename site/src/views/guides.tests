@@ -1,19 +1,12 @@
 import test_tabs { BrowserTab, css, open_tab, wait }
 
-import ../helpers { take_off }
+import ../helpers { numbers_in, path_of, take_off }
 
 with test_tabs
 
 // The numbers in a path, which come in pairs.
 fn numbers(tab: BrowserTab, selector: Str) -> List<F64> {
-  path = tab.attribute(css(selector), "d") else panic("{selector} isn't a path")
-  path
-    .replace("h0", "")
-    .replace("M", " ")
-    .replace("L", " ")
-    .words()
-    .list()
-    .filter_map(word => word.to_float())
+  numbers_in(path_of(tab, selector).replace("h0", ""))
 }
 
 test "the sweet spots are lit for whoever is next, and dimly for the one after" {

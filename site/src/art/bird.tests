@@ -1,0 +1,72 @@
+import test_tabs { BrowserTab, wait }
+
+import ../helpers { coincide, moved, numbers_in, path_of, take_off, transforms }
+import ../rules/camera { Pixel }
+import ../rules/heading { Heading }
+import ../rules/outings { Outing }
+import ../rules/pace { Pace }
+import ../rules/round { Round }
+import ../rules/tourists { Tourist }
+import ../views/spectator { spectator }
+
+with test_tabs
+
+// Where each stroke of a path ends. Hers have only the absolute commands M, L and Q.
+fn stroke_ends(path: Str) -> List<Pixel> {
+  path.replace("L", "Q").split('Q').list().map(stroke => {
+    numbers = numbers_in(stroke)
+    Pixel { x: numbers[numbers.size - 2], y: numbers[numbers.size - 1] }
+  })
+}
+
+// The corners of the outline that the page draws for one bird.
+fn drawn_corners(tab: BrowserTab, bird: Str) -> List<Pixel> {
+  var corners = List<Pixel>()
+  for part in ["#wings", "#body"] {
+    for side in 1..=2 {
+      half = "{part} > :nth-child({side})"
+      placing = transforms(tab, [bird, "{bird} > [href='{part}']", part, half])
+      corners.append(stroke_ends(path_of(tab, half)).map(corner => moved(corner, by: placing)))
+    }
+  }
+
+  corners
+}
+
+// Her middle comes first among her landmarks, and isn't on her outline.
+fn expect_drawn_through(tab: BrowserTab, bird: Str, viewer: Camera, landmarks: [Point]) {
+  drawn = drawn_corners(tab, bird)
+  for landmark in landmarks[1..] {
+    expect drawn.any(corner => coincide(corner, viewer.project(landmark)))
+  }
+}
+
+test "she and her mirror image are drawn through the corners that she's judged by" {
+  // She's caught at the start of a climb, looping back, and in a dive.
+  (keys, x, y, tenths) = each(
+    (["up", "right"], 1.0, 1.0, 3),
+    (["up", "left"], -1.0, 1.0, 8),
+    (["down", "right"], 1.0, -1.0, 2),
+  )
+
+  tab = take_off(outing: "Lanterns", frame_rate: 10)
+  for key in keys { tab.key_down(key) }
+  wait(100ms * tenths)
+
+  var round = Round(Outing.dusk.plan()), pace = Pace()
+  for _ in 0..tenths {
+    for _ in 0..pace.ticks_for(100.0) { round.advance(Heading.along(x, y)) }
+  }
+
+  landmarks = round.swallow.pose().landmarks()
+  mirrored = landmarks.map(landmark => landmark.mirrored())
+
+  expect_drawn_through(tab, ".action > .bird", spectator, landmarks)
+  expect_drawn_through(tab, ".action > g > .bird", spectator, landmarks)
+  expect_drawn_through(tab, ".action .mirrored-bird", spectator, mirrored)
+  for tourist in Tourist.all {
+    viewer = round.viewfinder(tourist).camera()
+    expect_drawn_through(tab, ".viewfinder.{tourist.name} .bird", viewer, landmarks)
+    expect_drawn_through(tab, ".viewfinder.{tourist.name} .mirrored-bird", viewer, mirrored)
+  }
+}
