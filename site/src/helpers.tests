@@ -2,6 +2,10 @@
 import test_tabs { BrowserTab, css, open_tab, wait }
 
 import ./rules/camera { Pixel }
+import ./rules/heading { Heading }
+import ./rules/outings { Outing }
+import ./rules/photo { Photo }
+import ./rules/round { Round }
 import ./rules/space { Point }
 
 // Where a drawing has been put. Its transform begins "translate(X Y)".
@@ -35,6 +39,16 @@ pub fn finished(outing: Str = "First light") -> BrowserTab {
   tab = take_off(outing: outing, frame_rate: 10)
   wait(40s)
   tab
+}
+
+// The pictures of a flight by the rules alone, with the pointer left at one place.
+pub fn circling(outing: Outing, x: F64, y: F64) -> List<Photo> {
+  var round = Round(outing.plan())
+  while not round.is_over() {
+    round.advance(Heading.along(x - round.swallow.x, y - round.swallow.y))
+  }
+
+  round.album
 }
 
 pub fn path_of(tab: BrowserTab, selector: Str) -> Text {

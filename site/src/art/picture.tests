@@ -1,6 +1,12 @@
-import test_tabs { css, wait }
+import test_tabs { BrowserTab, css, wait }
 
-import ../helpers { take_off }
+import ../helpers { circling, coincide, moved, numbers_in, path_of, take_off, transforms }
+import ../rules/camera { Pixel }
+import ../rules/outings { Outing }
+import ../rules/puddle
+import ../rules/sight { direct_hindrance, reflected_hindrance }
+import ../rules/space { Point, tower_top }
+import ../rules/tourists { Tourist }
 
 with test_tabs
 
@@ -8,6 +14,70 @@ test "a prop is drawn over the bird, and its reflection over hers" {
   tab = take_off(outing: "The festival")
   expect tab.count(css(".odile .picture .bird ~ .prop")) == 1
   expect tab.count(css(".odile .picture .mirrored-bird ~ .prop")) == 1
+}
+
+test "only props are drawn over her, and only they and the ground over her reflection" {
+  tab = take_off(outing: "Lanterns")
+  expect tab.count(css(".odile .picture .bird ~ *")) == 4
+  expect tab.count(css(".odile .picture .bird ~ .prop")) == 4
+  expect tab.count(css(".odile .picture .mirrored-bird ~ *")) == 4
+  expect tab.count(css(".odile .picture .mirrored-bird ~ .prop")) == 4
+  expect tab.count(css(".odile .picture > :first-child > .mirrored-bird")) == 1
+}
+
+// Whether Chromium finds this drawing on top, where a point falls in the enlarged picture.
+fn is_on_top(tab: BrowserTab, drawing: Str, photo: Photo, point: Point) -> Bool {
+  if not photo.camera().frames(point) { return false }
+  pixel = photo.camera().project(point)
+  tab.point_at(css(".enlargement .picture"), pixel.x, pixel.y)
+  tab.count(css(".enlargement {drawing}:hover")) == 1
+}
+
+test "she can be seen in the album's pictures just where she was judged to be" {
+  set_time_limit(180s)
+
+  // She circles behind the banner, which hides now her and now her reflection.
+  tab = take_off(outing: "The festival", frame_rate: 10)
+  tab.point_at(css(".action"), 515.0, 437.0)
+  wait(30s)
+
+  var sights = Set<(Bool, Bool)>()
+  for i, photo in circling(:evening, -1.0, 1.5) {
+    (viewer, middle) = (photo.camera(), photo.bird.position)
+    if not viewer.frames(middle) { continue }
+    in_sky = direct_hindrance(viewer, photo.props, middle) is none
+    in_water = reflected_hindrance(viewer, photo.props, photo.is_rippled, middle) is none
+    sights.add((in_sky, in_water))
+
+    tab.click("Open picture {i + 1}")
+    expect is_on_top(tab, ".bird", photo, middle) == in_sky
+    expect is_on_top(tab, ".mirrored-bird", photo, middle.mirrored()) == in_water
+    tab.press("escape")
+  }
+
+  expect sights.has((true, true)) and sights.has((true, false)) and sights.has((false, true))
+}
+
+test "each picture has the tower, its reflection and the water's edge where the rules do" {
+  outing = each(Outing.dawn, Outing.noon, Outing.dusk)
+  tab = take_off(outing: outing.title)
+  tip = Pixel { x: 0.0, y: -950.0 }
+  for tourist in Tourist.all {
+    viewer = tourist.camera(outing.plan().framing(tourist))
+    picture = ".viewfinder.{tourist.name} .picture"
+    expect tab.attribute(css(picture), "viewBox") == "0 0 {viewer.width} {viewer.height}"
+    for (layer, top) in [(picture, tower_top), ("{picture} > g", tower_top.mirrored())] {
+      placing = transforms(tab, ["{layer} > [href='#tower']"])
+      expect coincide(moved(tip, by: placing), viewer.project(top))
+    }
+
+    // The hole in the paving follows its outer edge, which ends at the first z.
+    (_, some(hole)) = path_of(tab, "{picture} .paving").cut('z') else panic("there's no hole")
+    edge = numbers_in(hole).chunks(2).list().map(pair => Pixel { x: pair[0], y: pair[1] })
+    in_view = puddle.rim().filter(point => viewer.frames(point))
+    expect in_view.size > 10
+    expect in_view.all(point => edge.any(drawn => coincide(drawn, viewer.project(point))))
+  }
 }
 
 test "the sign covers just the part of Odile's picture that it's judged to" {

@@ -1,9 +1,6 @@
 import test_tabs { css, role, wait }
 
-import ../helpers { finished, place_of, take_off }
-import ../rules/heading { Heading }
-import ../rules/outings { Outing }
-import ../rules/round { Round }
+import ../helpers { circling, finished, place_of, take_off }
 
 with test_tabs
 
@@ -16,16 +13,6 @@ test "the album opens just after the last click, with one picture for each click
     == ["Marisol", "Odile", "Pip", "Kenji", "Marisol", "Pip"]
   wait(1m)
   expect tab.count(css(".album .picture")) == 6
-}
-
-// The same flight by the rules alone, with the pointer left at one place.
-fn circling(outing: Outing, x: F64, y: F64) -> List<Photo> {
-  var round = Round(outing.plan())
-  while not round.is_over() {
-    round.advance(Heading.along(x - round.swallow.x, y - round.swallow.y))
-  }
-
-  round.album
 }
 
 test "the album holds the pictures that were actually taken, and adds up their stars" {

@@ -1,6 +1,6 @@
 import test_tabs { css, open_tab }
 
-import ../helpers { place_of }
+import ../helpers { coincide, moved, place_of, transforms }
 
 with test_tabs
 
@@ -21,4 +21,13 @@ test "the tourists hold their cameras at the heights that their pictures are tak
     name => -place_of(tab, ".person.{name} .held-camera").y
   )
   expect heights == [20.0, 105.0, 75.0, 45.0]
+}
+
+test "each tourist's camera is drawn at the place that their pictures are taken from" {
+  tab = open_tab("/")
+  for tourist in Tourist.all {
+    person = ".person.{tourist.name}"
+    placing = transforms(tab, [person, "{person} .held-camera"])
+    expect coincide(moved(Pixel { x: 0.0, y: 0.0 }, by: placing), spectator.project(tourist.lens()))
+  }
 }
