@@ -13,6 +13,14 @@ test "no prop hides the tower's tip or its reflection" (outing: Outing, tourist:
   expect reflected_hindrance(camera, plan.props, false, tower_top) is none
 }
 
+// The page draws every prop over her, and its reflection under the ground.
+test "every prop stands clear of the water, between the tourists and her" {
+  for prop in Outing.all.flat_map(outing => outing.plan().props) {
+    expect prop.width > 0.0 and prop.height > 0.0 and prop.middle.y > prop.height / 2.0
+    expect Tourist.all.all(tourist => tourist.z < prop.middle.z < 0.0)
+  }
+}
+
 // The page pairs each click with the picture that has the same place in the album.
 test "the clicks are listed in order" (outing: Outing) {
   ticks = outing.plan().clicks.map(click => click.tick)

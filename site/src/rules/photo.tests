@@ -1,3 +1,8 @@
+import random
+
+import ./outings { Outing }
+import ./props { Kind }
+
 // Where the swallow flies, Kenji's wide frame reaches up to y = 3.23, and takes in the reflection
 // of anything up to y = 4.76. With her wings open, she reaches 0.265 m above and below her middle.
 fn kenji_at(y: F64, props: List<Prop> = [], is_rippled: Bool = false) -> Photo {
@@ -46,4 +51,110 @@ test "ripples spoil what would have been perfect" {
 test "one instant is perfect for one tourist, and not for the next" {
   // Marisol's frame begins at x = 0.77, so it cuts off the tail.
   expect Tourist.all.map(tourist => Photo { ..kenji_at(3.6), tourist }.stars()) == [0, 1, 3, 2]
+}
+
+// What follows judges a picture a second way, from README.md. It has slopes in place of pixels,
+// and in place of a bounce, one straight line into a mirrored world. It shares only the puddle's
+// shape and the tables of places with the code that it checks, and has to be kept apart from it.
+fn model_outline(bird: Pose) -> List<(F64, F64)> {
+  var corners: List<(F64, F64)> = [(0.0, 0.0), (0.21, 0.0), (-0.29, 0.065), (-0.29, -0.065)]
+  for (forward, out) in [(0.1, 0.12), (0.01, 0.21), (-0.13, 0.265)] {
+    corners.extend([(forward, out * bird.spread), (forward, -out * bird.spread)])
+  }
+
+  corners.map(((forward, out)) => {
+    (distance, bearing) = (forward.hypot(out), out.atan2(forward) + bird.angle)
+    (bird.position.x + distance * bearing.cos(), bird.position.y + distance * bearing.sin())
+  })
+}
+
+fn model_covers(prop: Prop, x: F64, y: F64) -> Bool {
+  across = 2.0 * (x - prop.middle.x) / prop.width
+  up = (y - prop.middle.y) / prop.height + 0.5
+  0.0 <= up <= 1.0 and match prop.kind {
+    :sign | :banner => across * across <= 1.0
+    :balloon | :lantern => across * across <= 4.0 * up * (1.0 - up)
+    :umbrella => across * across <= 1.0 - up * up
+  }
+}
+
+// A place that's below the ground is a reflection.
+fn model_sees(photo: Photo, x: F64, y: F64) -> Bool {
+  who = photo.tourist
+  (rightward, upward) = ((x - who.x) / -who.z, (y - who.height) / -who.z)
+  span = if photo.framing == :close { who.close_span } else { who.wide_span }
+  (middle, top) = (-who.x / (16.0 - who.z), (9.5 - who.height) / (16.0 - who.z) + 0.05)
+  if (rightward - middle).abs() > span / 3.0 or upward > top or upward < top - span { return false }
+
+  for prop in photo.props {
+    ahead = prop.middle.z - who.z
+    is_between = ahead > 0.0 and prop.middle.z <= 0.0
+    if is_between
+        and model_covers(prop, who.x + rightward * ahead, (who.height + upward * ahead).abs()) {
+      return false
+    }
+  }
+
+  if y >= 0.0 { return true }
+  to_water = who.height / -upward
+  not photo.is_rippled
+    and puddle.is_below(Point { x: who.x + rightward * to_water, z: who.z + to_water })
+}
+
+fn model_stars(photo: Photo) -> Int {
+  outline = model_outline(photo.bird)
+  in_water = outline.count(((x, y)) => model_sees(photo, x, -y))
+  if in_water == 0 { return 0 }
+  if outline.any(((x, y)) => model_sees(photo, x, y)) { return 1 }
+  if in_water == outline.size { return 3 }
+  if model_sees(photo, photo.bird.position.x, -photo.bird.position.y) { 2 } else { 1 }
+}
+
+// She's anywhere in her patch of air that keeps her wings off the ground.
+fn any_pose(edit rng: random.Rng) -> Pose {
+  position = Point { x: 12.8 * rng.float() - 6.4, y: 0.3 + 5.4 * rng.float() }
+  Pose { position, angle: 7.0 * rng.float(), spread: 0.6 + 0.4 * rng.float() }
+}
+
+test "in every outing, the stars agree with a second way of judging" {
+  plan = each(Outing.all).plan()
+  var rng = random.new(5), given = Set<Int>()
+  for _ in 0..4000 {
+    bird = any_pose(edit rng)
+    for tourist in Tourist.all {
+      photo = plan.photo(tourist, bird, false)
+      expect photo.stars() == model_stars(photo)
+      given.add(photo.stars())
+    }
+  }
+
+  expect given.size == 4
+}
+
+test "the two ways also agree when props stand anywhere" (
+  kinds: List<Kind>,
+  tourist: Tourist,
+  framing: Framing,
+  seed: u32,
+) {
+  var rng = random.new(seed), props = List<Prop>()
+  for kind in kinds {
+    middle = Point {
+      x: 8.0 * rng.float() - 4.0,
+      y: 0.5 + 2.5 * rng.float(),
+      z: 8.0 * rng.float() - 6.0,
+    }
+
+    props.push(Prop {
+      kind,
+      middle,
+      width: 0.3 + 2.0 * rng.float(),
+      height: 0.3 + 0.7 * rng.float(),
+    })
+  }
+
+  for _ in 0..100 {
+    photo = Photo { tourist, framing, props, bird: any_pose(edit rng), is_rippled: rng.chance(0.1) }
+    expect photo.stars() == model_stars(photo)
+  }
 }

@@ -28,6 +28,9 @@ pub fn Prop.covers(self, x: F64, y: F64) -> Bool {
 
 // Whether the prop cuts the straight line from a nearer point to a farther one.
 pub fn Prop.cuts(self, near: Point, far: Point) -> Bool {
+  // Nothing is hidden by a prop that's beyond it, or behind the lens.
+  claim if @middle.z > far.z or @middle.z <= near.z { not result }
+
   if not (near.z < @middle.z <= far.z) { return false }
   crossing = near.toward(far, (@middle.z - near.z) / (far.z - near.z))
   @covers(crossing.x, crossing.y)

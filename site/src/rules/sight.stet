@@ -41,7 +41,19 @@ pub fn reflected_hindrance(
 
 // Where light from a point meets the ground, if it's to be reflected into the lens.
 pub fn bounce(lens: Point, point: Point) -> Point {
+  claim result.y == 0.0
+
+  // The light leaves the water at the slope at which it arrives.
+  claim if is_in_square(lens) and is_in_square(point) and lens.y >= 0.1 and point.y >= 0.0 {
+    ((result.x - lens.x) * point.y - (point.x - result.x) * lens.y).abs() <= 1e-9
+      and ((result.z - lens.z) * point.y - (point.z - result.z) * lens.y).abs() <= 1e-9
+  }
+
   Point { ..lens.toward(point, lens.y / (lens.y + point.y)), y: 0.0 }
+}
+
+spec fn is_in_square(point: Point) -> Bool {
+  point.x.abs() <= 20.0 and point.y.abs() <= 20.0 and point.z.abs() <= 20.0
 }
 
 pub spec fn is_clear(props: [Prop], near: Point, far: Point) -> Bool {
