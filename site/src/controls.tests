@@ -26,6 +26,19 @@ test "the arrows and WASD turn her, and she holds her course when they're let go
   }
 }
 
+test "left and A turn her back, and right and D turn her again" {
+  (left, right) = each(("left", "right"), ("a", "d"))
+  tab = take_off()
+  wait(1s)
+  tab.key_down(left)
+  wait(1500ms)
+  expect swallow_at(tab).x < -3.0
+  tab.key_up(left)
+  tab.key_down(right)
+  wait(3s)
+  expect swallow_at(tab).x > 1.0
+}
+
 test "a browser's own shortcut doesn't steer" {
   tab = take_off()
   tab.key_down("ctrl")
