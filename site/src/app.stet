@@ -5,13 +5,24 @@ import ./art/picture
 import ./art/town
 import ./controls
 import ./game
+import ./rules/round { Round }
 import ./rules/tourists { Tourist }
+import ./saved
 import ./views/album { Album }
 import ./views/bar { Bar }
 import ./views/paused { Paused }
 import ./views/stage { Stage }
 import ./views/viewfinder { Viewfinder }
 import ./views/welcome { Welcome }
+
+// Whatever handler or task does it, a score is saved only for a round that's over, and is that
+// round's own.
+claim before saved.record(_, stars) {
+  Round.is_over returned true and (any Round.stars returned earned { stars == earned })
+}
+
+// Only the game's loop moves a round on.
+claim never uses Round.advance except [game.fly]
 
 fn press(event: KeyEvent) {
   if game.phase == :flying and event.key is "Escape" | "p" | "P" and not event.repeat {

@@ -29,6 +29,13 @@ pub live next_click = @round.plan.first_click_after(@round.tick)
 pub live next_up = @round.next_up()
 pub live up_afterward = @next_click.map(tick => @plan.first_to_click_after(tick)) else []
 
+// The stage, the guides and the film are drawn from `plan`, and the pictures from the round's.
+tested claim @round.plan.props == @plan.props and @round.plan.zoomed_in == @plan.zoomed_in
+tested claim if @phase != :warming_up { @round.plan.clicks == @plan.clicks }
+
+// The album is only shown once every click has its picture.
+tested claim if @phase == :finished { @round.album.size == @plan.clicks.size }
+
 fn warm_up(at: Outing) -> Round { Round(Plan { ..at.plan(), clicks: [] }) }
 
 pub fn choose(chosen: Outing) {

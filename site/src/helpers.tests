@@ -58,7 +58,10 @@ pub fn path_of(tab: BrowserTab, selector: Str) -> Text {
 // The numbers in a path or a transform.
 pub fn numbers_in(text: Str) -> List<F64> {
   var spaced = ""
-  for c in text.bytes { spaced.push(if c.is_digit() or c is '.' | '-' { c } else { ' ' }) }
+  for c in text.bytes {
+    spaced.push(if c.is_digit() or c is '.' | '-' { c } else { ' ' })
+  }
+
   spaced.words().list().map(word => word.to_float() else panic("{word} isn't a number"))
 }
 
@@ -87,4 +90,6 @@ pub fn moved(point: Pixel, by: Str) -> Pixel {
 }
 
 // The page rounds what it draws, so this allows a third of a unit.
-pub fn coincide(one: Pixel, other: Pixel) -> Bool { (one.x - other.x).hypot(one.y - other.y) < 0.33 }
+pub fn coincide(one: Pixel, other: Pixel) -> Bool {
+  (one.x - other.x).hypot(one.y - other.y) < 0.33
+}

@@ -45,6 +45,18 @@ test "the best score for each outing is kept, and a worse one doesn't replace it
   expect scores(tab) == better + ["8 pictures", "8 pictures", "10 pictures", "12 pictures"]
 }
 
+test "two tabs that are played at once each keep a score, under their own outing" {
+  set_time_limit(120s)
+  dawn = take_off(frame_rate: 10)
+  noon = take_off(outing: "After the rain", frame_rate: 10)
+  noon.key_down("down")
+  fly_better(dawn)
+  better = dawn.texts(css(".score"))
+  expect better != ["★ 0 of 18"] and noon.texts(css(".score")) == ["★ 0 of 24"]
+  dawn.reload()
+  expect scores(dawn) == better + ["8 pictures", "★ 0 of 24", "10 pictures", "12 pictures"]
+}
+
 test "a round that's abandoned leaves no score" {
   tab = take_off()
   wait(6s)
