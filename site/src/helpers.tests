@@ -51,6 +51,26 @@ pub fn circling(outing: Outing, x: F64, y: F64) -> List<Photo> {
   round.album
 }
 
+// The pictures that `finished` leaves in the album, by the rules alone.
+pub fn unsteered(outing: Outing) -> List<Photo> {
+  var round = Round(outing.plan())
+  while not round.is_over() { round.advance(none) }
+  round.album
+}
+
+// Expects a drawing to have this photograph's camera, bird, props and water.
+pub fn expect_shows(tab: BrowserTab, picture: Str, photo: Photo) {
+  expect coincide(place_of(tab, "{picture} .bird"), photo.camera().project(photo.bird.position))
+  expect tab.count(css("{picture} .prop")) == 2 * photo.props.size
+  expect tab.count(css("{picture} .rippled")) == if photo.is_rippled { 1 } else { 0 }
+  expect tab.count(css("{picture} .mirrored-bird")) == if photo.is_rippled { 0 } else { 1 }
+
+  placing = numbers_in(transforms(tab, ["{picture} .bird"]))
+  expect placing[4].is_near(-photo.bird.angle.to_degrees(), 0.051)
+  wings = numbers_in(transforms(tab, ["{picture} .bird > [href='#wings']"]))
+  expect wings[1].is_near(photo.bird.spread, 0.0051)
+}
+
 pub fn path_of(tab: BrowserTab, selector: Str) -> Text {
   tab.attribute(css(selector), "d") else panic("{selector} isn't a path")
 }

@@ -33,6 +33,11 @@ test "the best score for each outing is kept, and a worse one doesn't replace it
   fly_badly(tab)
   expect tab.texts(css(".score")) == ["★ 0 of 18"] and not tab.is_visible("Your best yet")
 
+  // To equal the best isn't to beat it.
+  tab.click("Fly again")
+  fly_badly(tab)
+  expect tab.texts(css(".score")) == ["★ 0 of 18"] and not tab.is_visible("Your best yet")
+
   tab.click("Fly again")
   fly_better(tab)
   better = tab.texts(css(".score"))

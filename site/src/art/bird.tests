@@ -1,4 +1,4 @@
-import test_tabs { BrowserTab, wait }
+import test_tabs { BrowserTab, css, wait }
 
 import ../helpers { coincide, moved, numbers_in, path_of, take_off, transforms }
 import ../rules/camera { Pixel }
@@ -68,5 +68,19 @@ test "she and her mirror image are drawn through the corners that she's judged b
     viewer = round.viewfinder(tourist).camera()
     expect_drawn_through(tab, ".viewfinder.{tourist.name} .bird", viewer, landmarks)
     expect_drawn_through(tab, ".viewfinder.{tourist.name} .mirrored-bird", viewer, mirrored)
+  }
+}
+
+test "her wings and her tail are painted, and the air between them isn't" {
+  // She sets off from (-5, 2), with her wings wide open.
+  tab = take_off()
+  for side in [-1.0, 1.0] {
+    for (forward, out, is_painted) in [
+      (0.01, 0.15, true), (-0.13, 0.02, true), (-0.13, 0.13, false),
+    ] {
+      pixel = spectator.project(Point { x: -5.0 + forward, y: 2.0 + side * out })
+      tab.point_at(css(".action"), pixel.x, pixel.y)
+      expect (tab.count(css(".bird:hover")) == 1) == is_painted
+    }
   }
 }

@@ -1,6 +1,6 @@
 import test_tabs { css, role, wait }
 
-import ../helpers { circling, finished, place_of, take_off }
+import ../helpers { circling, expect_shows, finished, place_of, take_off, unsteered }
 
 with test_tabs
 
@@ -36,6 +36,13 @@ test "the album holds the pictures that were actually taken, and adds up their s
   expect tab.texts(css(".score, .total")) == ["★ 8 of 18", "★ 8 of 18"]
   expect tab.texts(css(".album hgroup p"))
     == ["1 of 6 has her only in the reflection. Open one for a closer look."]
+}
+
+test "each print has its own framing, props and water, and her as she was" {
+  tab = finished(outing: "Lanterns")
+  photos = unsteered(:dusk)
+  expect photos.any(photo => photo.is_rippled) and photos.any(photo => not photo.is_rippled)
+  for i, photo in photos { expect_shows(tab, ".prints li:nth-child({i + 1})", photo) }
 }
 
 test "flying again starts with an empty album" {

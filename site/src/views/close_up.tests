@@ -1,6 +1,6 @@
 import test_tabs { css, role }
 
-import ../helpers { finished, place_of }
+import ../helpers { expect_shows, finished, place_of, unsteered }
 
 with test_tabs
 
@@ -23,6 +23,20 @@ test "the arrow keys leaf through the pictures" {
   tab.click("Open picture 2")
   tab.press("right")
   expect tab.has_text(css(".facts"), "Pip's lens was 0.20 m above the water")
+}
+
+test "the enlargement and the wider view both show the picture that was opened" {
+  set_time_limit(120s)
+  tab = finished(outing: "Lanterns")
+  photos = unsteered(:dusk)
+
+  // The second is a close one of calm water, and the fourth is a wide one of ripples.
+  for number in [2, 4] {
+    tab.click("Open picture {number}")
+    expect_shows(tab, ".enlargement", photos[number - 1])
+    expect_shows(tab, ".wider", photos[number - 1])
+    tab.press("escape")
+  }
 }
 
 test "the wider view rings the bird and her reflection" {
