@@ -38,26 +38,50 @@ after she climbs away. The browser remembers your best score for each outing, bu
 **Proved,** of the code in site/src/rules:
 
 - Each click adds exactly one picture to the album, even when clicks come together. Earlier pictures
-  never change, and a round isn't over until every click has its picture.
-- A picture has the position of that tourist's lens, and the bird's position, the props and the state
-  of the water at the tick of the click.
+  never change. A round is over just when a second and a half has passed since its last click, so
+  every click has its picture.
+- A picture has the position of that tourist's lens, and the wide or close frame that the outing gives
+  them. It has the bird's position, angle and wings, the props and the state of the water at the tick
+  of the click.
 - The direct view and the reflection are judged separately. A point is seen directly just when it's in
   the frame and no prop cuts the line to it. It's seen reflected just when its mirror image is in the
   frame, the light lands on calm water, and no prop cuts either leg of its path.
-- A picture gets three stars just when all of her is seen reflected and none of her directly. It gets
-  none if none of her is reflected, and at most one if any of her is seen directly.
-- A skim ripples the water for all four tourists, nothing else does, and a rippled picture earns nothing.
-- She moves at least 6 mm in each tick of 1/240 s, never jumps, and stays inside her patch of air.
+- Reflected light leaves the water at the slope at which it arrives, for any point in the square that
+  isn't below the ground. A prop never hides what's in front of it.
+- A picture gets the stars that the table above gives it. The score goes up by just what each new
+  picture earns, and is never more than three for each click.
+- She skims just when she's lower than half a meter over the puddle. That ripples the water for all
+  four tourists until two and a half seconds later, nothing else does, and a rippled picture earns
+  nothing.
+- In each tick of a round, which is 1/240 s, she moves the way that she faces. She goes at least 6 mm,
+  and no more than 25 mm across or up, so she neither hovers nor jumps. She stays inside her patch of
+  air.
+- However long a frame stalls, it counts for at most 25 ticks, which is about a tenth of a second. At
+  ten frames a second or more, no time is lost or gained.
+- The tourists who are named as next are just those whose click comes soonest.
+
+**Proved,** of every handler and task on the page: only the game's loop moves a round on. It saves a
+score only once it has found a round to be over, and only a total that a round gave it. Stet's claims
+about pages are experimental.
 
 **Only tested:**
 
-- The geometry that those proofs take as given: what's in a frame, where light meets the water, where
-  the puddle ends, what counts as a skim, and whether a prop cuts a line.
-- The difference between one star and two, and the totals.
-- That she can't linger by flying in tiny circles.
+- The geometry that those proofs take as given: what's in a frame, where her ten points are, where the
+  puddle ends, and whether a prop cuts a line. The stars are compared with a second way of judging, in
+  rules/photo.tests, over 80,000 pictures from the outings and more with props placed at random.
+- That her angle is the way that she faces, and that her wings stay between 60% and fully open.
+- That she turns as she's steered, and can't linger by flying in tiny circles.
 - That every outing can be flown perfectly, and that every dot in a guide's patch gives three stars.
-- All that the page does: that it draws what was judged, and the controls, pausing, saving and layout.
-  No test listens to the sounds.
+- That the page gives the rules the right things: the outing's plan, the player's steering, the time
+  between frames, and the outing to save a score under.
+- That the page draws what was judged. Her outline and its mirror image run through the corners that
+  she's judged by. The props, the tower and the water's edge are where the rules have them, and only a
+  prop covers her in the sky. Chromium is asked which shape is on top, round the outline of each kind
+  of prop, and at her middle in one album's pictures.
+- The seconds that a finger counts down, and the controls, pausing, saving and layout.
+
+**Not checked:** no test looks at colors or at how far a shape can be seen through, so none would
+notice if the water's tint hid her. No test listens to the sounds.
 
 **Simplified:**
 
