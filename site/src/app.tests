@@ -1,4 +1,6 @@
-import test_tabs { css, open_tab }
+import test_tabs { BrowserTab, css, open_tab }
+
+import ./helpers { finished, take_off }
 
 with test_tabs
 
@@ -11,6 +13,52 @@ test "the first screen says what to do, and Enter takes off" {
   tab.reload()
   tab.press("enter")
   expect tab.is_visible("Pause") and not tab.is_visible(css("h1"))
+}
+
+type Screen = square | round | pause | album | close_up
+
+fn open_at(screen: Screen) -> BrowserTab {
+  tab = match screen {
+    :square => open_tab("/")
+    :round | :pause => take_off()
+    :album | :close_up => finished()
+  }
+
+  if screen == :pause { tab.click("Pause") }
+  if screen == :close_up { tab.click("Open picture 1") }
+  expect screen_of(tab) == screen
+  tab
+}
+
+fn screen_of(tab: BrowserTab) -> Screen {
+  if tab.is_visible(css(".close-up")) { return :close_up }
+  if tab.is_visible(css(".album")) { return :album }
+  if tab.is_visible("Keep flying") { return :pause }
+  if tab.is_visible("Take off") { :square } else { :round }
+}
+
+table after_escape(screen: Screen) -> Screen {
+  :square or :album => :square
+  :round            => :pause
+  :pause            => :round
+  :close_up         => :album
+}
+
+test "on every screen, each press of Escape takes one step, however long it's held" {
+  set_time_limit(180s)
+  var screen = each(Screen.all)
+  tab = open_at(screen)
+  for _ in 0..2 {
+    screen = after_escape(screen)
+    tab.key_down("escape")
+    for _ in 0..3 {
+      expect screen_of(tab) == screen
+      tab.key_repeat("escape")
+    }
+
+    tab.key_up("escape")
+    expect screen_of(tab) == screen
+  }
 }
 
 test "everything fits a phone either way up, a tablet and a desktop" {
