@@ -32,6 +32,11 @@ pub fn press(event: KeyEvent) {
 
 pub fn release(event: KeyEvent) { @held_keys.swap_remove(event.code) }
 
+// A dialog that Escape leads to needs this, or the same press would go on to close it.
+pub fn ignore_held_escape(event: KeyEvent) {
+  if event.key == "Escape" and event.repeat { event.prevent_default() }
+}
+
 pub fn point_at(target: Point) {
   @pointer = target
   @has_steered = true

@@ -2,6 +2,7 @@
 import widgets/dialog
 
 import ../art/picture { Picture }
+import ../controls
 import ../game
 import ../rules/photo { Photo, most_stars }
 import ../words
@@ -14,7 +15,12 @@ pub view Album() {
   live perfect = @photos.count(photo => photo.stars() == most_stars)
 
   // A stray click from a player who's still steering mustn't close it.
-  <dialog.AlertDialog class="album" aria-label="Album" on.close={game.choose(game.outing)}>
+  <dialog.AlertDialog
+    class="album"
+    aria-label="Album"
+    on.close={game.choose(game.outing)}
+    on.keydown={controls.ignore_held_escape(event)}
+  >
     <header>
       <hgroup>
         <h2>{game.outing.title}</h2>

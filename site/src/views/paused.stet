@@ -1,9 +1,14 @@
 import widgets/dialog
 
+import ../controls
 import ../game
 
 pub view Paused() {
-  <dialog.Dialog aria-label="Paused" on.close={game.resume()}>
+  <dialog.Dialog
+    aria-label="Paused"
+    on.close={game.resume()}
+    on.keydown={controls.ignore_held_escape(event)}
+  >
     <h2>"Everyone holds still"</h2>
     <p>{game.outing.advice}</p>
     <footer class="row">
