@@ -64,6 +64,12 @@ test "a pause stops the bird and the shutters, and takes nothing away" {
   expect pictures_taken(tab) == 2
 }
 
+test "Ctrl+P is left to the browser" {
+  tab = take_off()
+  tab.press("ctrl+p")
+  expect not tab.is_visible(role(:dialog, "Paused"))
+}
+
 test "a key that's let go during a pause doesn't stick" {
   tab = take_off()
   tab.key_down("up")
