@@ -39,12 +39,18 @@ test "left and A turn her back, and right and D turn her again" {
   expect swallow_at(tab).x > 1.0
 }
 
-test "a browser's own shortcut doesn't steer" {
+test "no shortcut of the browser's steers or pauses" {
+  modifier = each("ctrl", "meta", "alt")
   tab = take_off()
-  tab.key_down("ctrl")
-  tab.key_down("s")
-  wait(500ms)
-  expect swallow_at(tab).y.is_near(2.0, 0.01)
+  tab.key_down(modifier)
+
+  // The clipboard's C, V and X would move the test to Chromium, which is much slower.
+  for key in "up down left right a b d e f g h i j k l m n o p q r s t u w y z".words() {
+    tab.key_down(key)
+    wait(50ms)
+    tab.key_up(key)
+    expect tab.count(role(:dialog)) == 0 and swallow_at(tab).y.is_near(2.0, 0.01)
+  }
 }
 
 test "she flies to the pointer, but can't stop there" {
