@@ -23,7 +23,7 @@ pub fn wish(from: Point) -> Heading? {
 }
 
 pub fn press(event: KeyEvent) {
-  if push_of(event.code) is none or event.ctrl or event.meta or event.alt { return }
+  if push_of(event.code) is none { return }
   event.prevent_default()
   @held_keys.add(event.code)
   @pointer = none
