@@ -53,6 +53,24 @@ test "one instant is perfect for one tourist, and not for the next" {
   expect Tourist.all.map(tourist => Photo { ..kenji_at(3.6), tourist }.stars()) == [0, 1, 3, 2]
 }
 
+fn taken(outing: Outing, tourist: Tourist, x: F64, y: F64, angle: F64, spread: F64) -> Photo {
+  outing.plan().photo(tourist, Pose { position: Point { x, y }, angle, spread }, false)
+}
+
+test "she's in the sky if she shows between a prop and the edge of the frame" {
+  // A third of her shows beside the lantern, and a sliver of her above the balloon.
+  expect taken(:dusk, :odile, -2.989, 1.611, 5.394, 0.8).grade() == :seen_twice
+  expect taken(:morning, :odile, -0.888, 3.658, 2.909, 1.0).grade() == :seen_twice
+}
+
+test "she's in the water if her reflection shows between a prop and the edge of the frame" {
+  expect taken(:morning, :pip, -4.98, 3.042, 4.205, 0.8).stars() == 1
+}
+
+test "not all of her is in the water if a banner's corner covers part of her" {
+  expect taken(:evening, :kenji, 1.405, 3.609, 2.876, 1.0).grade() == :glimpse
+}
+
 // What follows judges a picture a second way, from README.md. It has slopes in place of pixels,
 // and in place of a bounce, one straight line into a mirrored world. It shares only the puddle's
 // shape and the tables of places with the code that it checks, and has to be kept apart from it.
