@@ -1,15 +1,73 @@
-import test_tabs { BrowserTab, css, wait }
+import random
+import test_tabs { BrowserTab, css, open_tab, wait }
 
 import ../helpers { coincide, moved, numbers_in, path_of, take_off, transforms }
 import ../rules/camera { Pixel }
 import ../rules/heading { Heading }
 import ../rules/outings { Outing }
 import ../rules/pace { Pace }
+import ../rules/photo { Photo }
+import ../rules/props { Prop }
 import ../rules/round { Round }
 import ../rules/tourists { Tourist }
 import ../views/spectator { spectator }
 
 with test_tabs
+
+// Points that are close together all along a path. Hers have only the absolute commands M, L and Q.
+fn along(path: Str) -> List<Pixel> {
+  strokes = path.replace("L", "Q").split('Q').list().map(stroke => numbers_in(stroke))
+  var points = List<Pixel>()
+  for i in 1..strokes.size {
+    (before, stroke) = (strokes[i - 1], strokes[i])
+    for step in 0..=40 {
+      (gone, left) = (F64(step) / 40.0, 1.0 - F64(step) / 40.0)
+      [x, y] = [0, 1].map(axis => {
+        (start, end) = (before[before.size - 2 + axis], stroke[stroke.size - 2 + axis])
+        left * left * start + 2.0 * left * gone * stroke[axis] + gone * gone * end
+      }) else panic("a point has two coordinates")
+
+      points.push(Pixel { x, y })
+    }
+  }
+
+  points
+}
+
+// An upright strip in her own plane, from the ground to well above her.
+fn strip(left: F64, right: F64) -> Prop {
+  Prop {
+    kind: :sign,
+    middle: Point { x: (left + right) / 2.0, y: 3.0 },
+    width: right - left,
+    height: 6.0,
+  }
+}
+
+test "any 3 cm of her that's drawn counts, whether it alone shows or it alone is hidden" {
+  tab = open_tab("/")
+  var rng = random.new(2)
+  for part in ["#wings", "#body"] {
+    for drawn in along(path_of(tab, "{part} > :first-child")) {
+      // Here Kenji has all of her in both views, until something is put in the way.
+      bird = Pose {
+        position: Point { x: 1.0, y: 2.0 },
+        angle: 7.0 * rng.float(),
+        spread: 0.6 + 0.4 * rng.float(),
+      }
+
+      open = Photo { tourist: :kenji, framing: :wide, props: [], bird, is_rippled: false }
+      out = drawn.y * (if part == "#wings" { bird.spread } else { 1.0 })
+      for side in [-1.0, 1.0] {
+        x = 1.0 + (drawn.x * bird.angle.cos() - side * out * bird.angle.sin()) / 100.0
+        slit = Photo { ..open, props: [strip(-1.0, x - 0.015), strip(x + 0.015, 3.0)] }
+        expect slit.sky() is :partly(_) and slit.water() is :partly(_)
+        bar = Photo { ..open, props: [strip(x - 0.015, x + 0.015)] }
+        expect bar.sky() is :partly(_) and bar.water() is :partly(_)
+      }
+    }
+  }
+}
 
 // Where each stroke of a path ends. Hers have only the absolute commands M, L and Q.
 fn stroke_ends(path: Str) -> List<Pixel> {
