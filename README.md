@@ -66,7 +66,7 @@ about pages are experimental.
 
 **Only tested:**
 
-- The geometry that those proofs take as given: what's in a frame, where her ten points are, where the
+- The geometry that those proofs take as given: what's in a frame, where her outline is, where the
   puddle ends, and whether a prop cuts a line. The stars are compared with a second way of judging, in
   rules/photo.tests, over 80,000 pictures from the outings and more with props placed at random.
 - That her angle is the way that she faces, and that her wings stay between 60% and fully open.
@@ -74,10 +74,10 @@ about pages are experimental.
 - That every outing can be flown perfectly, and that every dot in a guide's patch gives three stars.
 - That the page gives the rules the right things: the outing's plan, the player's steering, the time
   between frames, and the outing to save a score under.
-- That the page draws what was judged. Her outline and its mirror image run through the corners that
-  she's judged by. The props, the tower and the water's edge are where the rules have them, and only a
-  prop covers her in the sky. Chromium is asked which shape is on top, round the outline of each kind
-  of prop, and at her middle in one album's pictures.
+- That the page draws what was judged. Her outline and its mirror image run through the points that
+  she's judged by, and any 3 cm of her that's drawn is judged. The props, the tower and the water's
+  edge are where the rules have them, and only a prop covers her in the sky. Chromium is asked which
+  shape is on top, round the outline of each kind of prop, and at her middle in one album's pictures.
 - The seconds that a finger counts down, and the controls, pausing, saving and layout.
 
 **Not checked:** no test looks at colors or at how far a shape can be seen through, so none would
@@ -85,7 +85,8 @@ notice if the water's tint hid her. No test listens to the sounds.
 
 **Simplified:**
 
-- "All of her" means ten points: her middle, her beak, and the corners of her wings and tail.
+- "All of her" means her middle, and points all round her outline that are at most 3 cm apart. That's
+  a pixel or two of a picture.
 - She flies in one upright plane, and props are flat. Their posts and strings are drawn, but are too
   thin to hide a bird, so they aren't obstructions. Nor are the tourists, who are outside each other's
   frames.

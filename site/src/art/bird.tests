@@ -14,9 +14,9 @@ import ../views/spectator { spectator }
 
 with test_tabs
 
-// Points that are close together all along a path. Hers have only the absolute commands M, L and Q.
+// Points that are close together all along a path. Hers have only the absolute commands M and Q.
 fn along(path: Str) -> List<Pixel> {
-  strokes = path.replace("L", "Q").split('Q').list().map(stroke => numbers_in(stroke))
+  strokes = path.split('Q').list().map(stroke => numbers_in(stroke))
   var points = List<Pixel>()
   for i in 1..strokes.size {
     (before, stroke) = (strokes[i - 1], strokes[i])
@@ -69,37 +69,30 @@ test "any 3 cm of her that's drawn counts, whether it alone shows or it alone is
   }
 }
 
-// Where each stroke of a path ends. Hers have only the absolute commands M, L and Q.
-fn stroke_ends(path: Str) -> List<Pixel> {
-  path.replace("L", "Q").split('Q').list().map(stroke => {
-    numbers = numbers_in(stroke)
-    Pixel { x: numbers[numbers.size - 2], y: numbers[numbers.size - 1] }
-  })
-}
-
-// The corners of the outline that the page draws for one bird.
-fn drawn_corners(tab: BrowserTab, bird: Str) -> List<Pixel> {
-  var corners = List<Pixel>()
+// Points all along the outline that the page draws for one bird.
+fn drawn_outline(tab: BrowserTab, bird: Str) -> List<Pixel> {
+  var outline = List<Pixel>()
   for part in ["#wings", "#body"] {
     for side in 1..=2 {
       half = "{part} > :nth-child({side})"
       placing = transforms(tab, [bird, "{bird} > [href='{part}']", part, half])
-      corners.append(stroke_ends(path_of(tab, half)).map(corner => moved(corner, by: placing)))
+      outline.append(along(path_of(tab, half)).map(point => moved(point, by: placing)))
     }
   }
 
-  corners
+  outline
 }
 
 // Her middle comes first among her landmarks, and isn't on her outline.
 fn expect_drawn_through(tab: BrowserTab, bird: Str, viewer: Camera, landmarks: [Point]) {
-  drawn = drawn_corners(tab, bird)
+  drawn = drawn_outline(tab, bird)
   for landmark in landmarks[1..] {
-    expect drawn.any(corner => coincide(corner, viewer.project(landmark)))
+    judged = viewer.project(landmark)
+    expect drawn.any(point => coincide(point, judged))
   }
 }
 
-test "she and her mirror image are drawn through the corners that she's judged by" {
+test "she and her mirror image are drawn through the points that she's judged by" {
   // She's caught at the start of a climb, looping back, and in a dive.
   (keys, x, y, tenths) = each(
     (["up", "right"], 1.0, 1.0, 3),

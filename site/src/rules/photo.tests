@@ -74,13 +74,40 @@ test "not all of her is in the water if a banner's corner covers part of her" {
 // What follows judges a picture a second way, from README.md. It has slopes in place of pixels,
 // and in place of a bounce, one straight line into a mirrored world. It shares only the puddle's
 // shape and the tables of places with the code that it checks, and has to be kept apart from it.
-fn model_outline(bird: Pose) -> List<(F64, F64)> {
-  var corners: List<(F64, F64)> = [(0.0, 0.0), (0.21, 0.0), (-0.29, 0.065), (-0.29, -0.065)]
-  for (forward, out) in [(0.1, 0.12), (0.01, 0.21), (-0.13, 0.265)] {
-    corners.extend([(forward, out * bird.spread), (forward, -out * bird.spread)])
+const model_wing = model_part(10.0, 2.0, [
+  (5, 11.5, 8.0, 10.0, 12.0), (5, 7.0, 17.5, 1.0, 21.0), (6, -5.0, 24.5, -13.0, 26.5),
+  (8, -5.0, 19.0, -3.0, 12.0), (5, -3.5, 6.0, -7.0, 2.0),
+])
+
+const model_body = model_part(21.0, 0.0, [
+  (2, 19.6, 0.6, 17.5, 1.5), (4, 15.0, 5.0, 10.0, 4.5), (7, 2.0, 6.0, -8.0, 3.2),
+  (9, -16.0, 5.5, -29.0, 6.5), (8, -19.0, 2.6, -16.0, 0.0),
+])
+
+// Each stroke has its number of points, and then the four numbers of an SVG path's Q.
+fn model_part(x: F64, y: F64, strokes: [(Int, F64, F64, F64, F64)]) -> List<(F64, F64)> {
+  var points: List<(F64, F64)> = [(x, y)]
+  for (count, pull_x, pull_y, end_x, end_y) in strokes {
+    (start_x, start_y) = copy points[points.size - 1]
+    for step in 1..=count {
+      share = F64(step) / F64(count)
+      (a, b, c) = ((1.0 - share) * (1.0 - share), 2.0 * share * (1.0 - share), share * share)
+      points.push((a * start_x + b * pull_x + c * end_x, a * start_y + b * pull_y + c * end_y))
+    }
   }
 
-  corners.map(((forward, out)) => {
+  points.map(((forward, out)) => (forward / 100.0, out / 100.0))
+}
+
+fn model_outline(bird: Pose) -> List<(F64, F64)> {
+  var points: List<(F64, F64)> = [(0.0, 0.0)]
+  for (part, spread) in [(model_wing, bird.spread), (model_body, 1.0)] {
+    for (forward, out) in part {
+      points.extend([(forward, out * spread), (forward, -out * spread)])
+    }
+  }
+
+  points.map(((forward, out)) => {
     (distance, bearing) = (forward.hypot(out), out.atan2(forward) + bird.angle)
     (bird.position.x + distance * bearing.cos(), bird.position.y + distance * bearing.sin())
   })
