@@ -9,7 +9,7 @@ It's a page of HTML and SVG, written in Stet. Stet's pages are experimental, and
 been tried in Chromium.
 
     stet run --watch    # serves it at http://127.0.0.1:8080
-    stet test           # some of the tests need Chromium
+    stet test --scripts # some of the tests need Chromium, and one needs Python
     stet prove
     stet release        # writes the site to site/dist
 
@@ -78,10 +78,11 @@ about pages are experimental.
   she's judged by, and any 3 cm of her that's drawn is judged. The props, the tower and the water's
   edge are where the rules have them, and only a prop covers her in the sky. Chromium is asked which
   shape is on top, round the outline of each kind of prop, and at her middle in one album's pictures.
+- That she stands out from the sky and from the water in each outing's light. test/colors.py reads the
+  pixels of one viewfinder.
 - The seconds that a finger counts down, and the controls, pausing, saving and layout.
 
-**Not checked:** no test looks at colors or at how far a shape can be seen through, so none would
-notice if the water's tint hid her. No test listens to the sounds.
+**Not checked:** no test looks at any other colors, or listens to the sounds.
 
 **Simplified:**
 
