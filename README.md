@@ -61,8 +61,9 @@ after she climbs away. The browser remembers your best score for each outing, bu
 - The tourists who are named as next are just those whose click comes soonest.
 
 **Proved,** of every handler and task on the page: only the game's loop moves a round on. It saves a
-score only once it has found a round to be over, and only a total that a round gave it. Stet's claims
-about pages are experimental.
+score only once it has found a round to be over, and only a total that a round gave it. That this
+is the round that was just flown, and that a worse score never replaces a better, is only tested.
+Stet's claims about pages are experimental.
 
 **Only tested:**
 
@@ -88,9 +89,8 @@ about pages are experimental.
 
 - "All of her" means her middle, and points all round her outline that are at most 3 cm apart. That's
   a pixel or two of a picture.
-- She flies in one upright plane, and props are flat. Their posts and strings are drawn, but are too
-  thin to hide a bird, so they aren't obstructions. Nor are the tourists, who are outside each other's
-  frames.
+- She flies in one upright plane, and props are flat. Their posts and strings are drawn, but aren't
+  obstructions. Nor are the tourists, who are outside each other's frames.
 - A camera aims by sliding its frame and not by tilting, as an architect's does.
 
 ## The code

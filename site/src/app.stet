@@ -15,8 +15,8 @@ import ./views/stage { Stage }
 import ./views/viewfinder { Viewfinder }
 import ./views/welcome { Welcome }
 
-// Whatever handler or task does it, a score is saved only for a round that's over, and is that
-// round's own.
+// Whatever handler or task does it, a score is saved only once a round has been found to be over,
+// and is a round's total. That it's the round that was just flown is left to the tests.
 claim before saved.record(_, stars) {
   Round.is_over returned true and (any Round.stars returned earned { stars == earned })
 }

@@ -1,5 +1,5 @@
-// The things in the square that can block a view. Each is flat, and faces the tourists. Its string
-// or post is too thin to hide a bird, so only its outline counts.
+// The things in the square that can block a view. Each is flat, and faces the tourists. Only its
+// outline counts, and not its string or post, which can cover part of a bird but never all of her.
 import ./space { Point }
 
 pub type Outline = box | oval | dome

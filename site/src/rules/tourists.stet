@@ -28,6 +28,11 @@ pub fn Tourist.camera(self, framing: Framing) -> Camera {
   Camera.framing_tower(@lens(), if framing == :wide { @wide_span } else { @close_span })
 }
 
+// The law of reflection, in sight.stet, is proved for a lens within these bounds.
+claim every tourist: Tourist {
+  tourist.x.abs() <= 20.0 and 0.1 <= tourist.height <= 20.0 and tourist.z.abs() <= 20.0
+}
+
 // Zooming in makes everything larger, and no two tourists frame from the same height.
 claim every tourist: Tourist { tourist.camera(:close).zoom > tourist.camera(:wide).zoom }
 
