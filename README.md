@@ -13,6 +13,26 @@ been tried in Chromium.
     stet prove
     stet release        # writes the site to site/dist
 
+## Questions for the owner
+
+The spec doesn't settle these.
+
+1. **Should a post count as an obstruction?** It's drawn over her but isn't judged, so at dusk one
+   crosses her reflection in about a tenth of the three-star pictures, and covers up to two fifths of
+   it. Counting posts would take away the middle of each patch behind a lantern or the umbrella, so the
+   props would need moving. Hanging them from above would also do.
+2. **Should the edge of the square steer her into the water?** Held against either side, she runs up
+   and down it, and skims although nobody steered her down. At the left she dives at once, and skims in
+   about a second. At the right she usually climbs first, and it takes three or four. She could instead
+   loop back at her own height.
+3. **Should an album outlast its dialog?** Escape, or a stray tap on one of its buttons as it opens,
+   discards it for good. The square could offer to open the last one again.
+4. **Should steering outlast a pause?** After a pause or a take-off she flies straight on until the
+   pointer moves or a key is pressed afresh. Keeping the pointer's last place could send her somewhere
+   that it has since left.
+5. **Should the very rim of a patch be safe?** Its dots are, but it's painted 8 cm beyond them, so with
+   her middle on the paint, up to about 2% of pictures aren't perfect. The patches could be smaller.
+
 ## How to play
 
 Choose an outing and take off. She flies toward the pointer or your finger, or the way that the arrow
