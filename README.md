@@ -13,26 +13,6 @@ been tried in Chromium.
     stet prove
     stet release        # writes the site to site/dist
 
-## Questions for the owner
-
-The spec doesn't settle these.
-
-1. **Should a post count as an obstruction?** It's drawn over her but isn't judged, so at dusk one
-   crosses her reflection in about a tenth of the three-star pictures, and covers up to two fifths of
-   it. Counting posts would take away the middle of each patch behind a lantern or the umbrella, so the
-   props would need moving. Hanging them from above would also do.
-2. **Should the edge of the square steer her into the water?** Held against either side, she runs up
-   and down it, and skims although nobody steered her down. At the left she dives at once, and skims in
-   about a second. At the right she usually climbs first, and it takes three or four. She could instead
-   loop back at her own height.
-3. **Should an album outlast its dialog?** Escape, or a stray tap on one of its buttons as it opens,
-   discards it for good. The square could offer to open the last one again.
-4. **Should steering outlast a pause?** After a pause or a take-off she flies straight on until the
-   pointer moves or a key is pressed afresh. Keeping the pointer's last place could send her somewhere
-   that it has since left.
-5. **Should the very rim of a patch be safe?** Its dots are, but it's painted 8 cm beyond them, so with
-   her middle on the paint, up to about 2% of pictures aren't perfect. The patches could be smaller.
-
 ## How to play
 
 Choose an outing and take off. She flies toward the pointer or your finger, or the way that the arrow
@@ -40,8 +20,11 @@ keys or WASD point. P or Escape pauses, and so does leaving the window.
 
 A finger tightens on each shutter before it clicks. There are two ways to a perfect picture: pass just
 above the top of a frame, or hide behind something that the reflected light passes under. The guides
-mark those places with a patch in each tourist's color, and close a ring on her as the click comes.
-Turn them off to fly by the viewfinders alone.
+mark those places with a patch in each tourist's color and with their name, and close a ring on her as
+the click comes. When two click together, the place that serves both stands out with both names, and
+the places that serve only one fade. Turn the guides off to fly by the viewfinders alone. With Sound
+on, a beep comes one second before each click, and another half a second before. With it off, nothing
+plays.
 
 | Stars | The picture |
 |-|-|
@@ -51,7 +34,13 @@ Turn them off to fly by the viewfinders alone.
 | ☆☆☆ | None of her is in the water. |
 
 Flying lower than half a meter over the puddle ripples it for everyone, until two and a half seconds
-after she climbs away. The browser remembers your best score for each outing, but not the albums.
+after she climbs away.
+
+Once a round has finished, the square offers "Last album". That reopens the album as it was, with its
+own outing's title, light and buttons, whichever outing is now chosen. Closing it leaves that choice
+alone, and it changes no score. Only finishing another round replaces it. The browser remembers your
+best score for each outing, but a reload loses the album. At 1366 by 768 every album shows whole, and
+wherever one scrolls, it says that there's more.
 
 ## The rules that it keeps
 
@@ -112,6 +101,9 @@ Stet's claims about pages are experimental.
 - She flies in one upright plane, and props are flat. Their posts and strings are drawn, but aren't
   obstructions. Nor are the tourists, who are outside each other's frames.
 - A camera aims by sliding its frame and not by tilting, as an architect's does.
+
+**A limit:** the very rim of a patch isn't safe. Its dots are, but it's painted 8 cm beyond them, so
+with her middle on the paint, up to about 2% of pictures aren't perfect.
 
 ## The code
 
