@@ -1,4 +1,4 @@
-import test_tabs { css, open_blank_tab, open_tab, role, wait }
+import test_tabs { BrowserTab, css, open_blank_tab, open_tab, role, wait }
 
 import ./helpers { swallow_at, take_off }
 
@@ -87,4 +87,31 @@ test "while she warms up she flies by herself, until the player takes over" {
   tab.key_down("down")
   wait(2s)
   expect swallow_at(tab).y < 0.5
+}
+
+fn has_ripples(tab: BrowserTab) -> Bool { tab.count(css(".rippled")) > 0 }
+
+test "held against an edge for a whole round, she never ripples the water" {
+  set_time_limit(120s)
+  keys = each("left", "right", "up right", "")
+  tab = take_off(frame_rate: 10)
+  for key in keys.words() { tab.key_down(key) }
+
+  // With no keys, the pointer rests at (-7, 3).
+  if keys == "" { tab.point_at(css(".action"), 5.0, 309.5) }
+
+  // Ripples last for longer than these waits.
+  for _ in 0..15 {
+    wait(2s)
+    expect not has_ripples(tab)
+  }
+
+  expect tab.count(css(".caption b")) == 6 and not tab.texts(css(".caption b")).has("Ripples")
+}
+
+test "held down, she skims" {
+  tab = take_off()
+  tab.key_down("down")
+  wait(1s)
+  expect has_ripples(tab)
 }

@@ -80,3 +80,18 @@ test "she turns back promptly at any height" {
   start = Swallow(0.0, F64(each(3..56)) / 10.0, rightward)
   expect after(start, leftward, ticks_a_second).heading.x < -0.5
 }
+
+fn skims_within(seconds: Int, start: Swallow, wish: fn(Swallow) -> Heading?) -> Bool {
+  var swallow = start
+  for _ in 0..seconds * ticks_a_second {
+    swallow.fly(wish(swallow))
+    if swallow.is_skimming() { return true }
+  }
+
+  false
+}
+
+test "the left edge doesn't dive her into the water, left alone or with Up and Left held" {
+  expect not skims_within(30, Swallow(-5.0, 2.0, leftward), _ => none)
+  expect not skims_within(30, Swallow(-5.0, 5.0, leftward), _ => Heading.along(-1.0, 1.0))
+}
