@@ -95,3 +95,64 @@ test "the left edge doesn't dive her into the water, left alone or with Up and L
   expect not skims_within(30, Swallow(-5.0, 2.0, leftward), _ => none)
   expect not skims_within(30, Swallow(-5.0, 5.0, leftward), _ => Heading.along(-1.0, 1.0))
 }
+
+// Level flight at 1 m or higher, with room to turn. Places are in centimeters.
+data Level { x: Int, y: Int, is_rightward: Bool } where -555 <= x <= 555 and 100 <= y <= 560
+
+fn Level.swallow(self) -> Swallow {
+  Swallow(F64(@x) / 100.0, F64(@y) / 100.0, if @is_rightward { rightward } else { leftward })
+}
+
+// Every way to hold the keys that doesn't point downward.
+table Keys | x: F64 | y: F64 {
+  no_keys  | 0.0    | 0.0
+  left     | -1.0   | 0.0
+  right    | 1.0    | 0.0
+  up       | 0.0    | 1.0
+  up_left  | -1.0   | 1.0
+  up_right | 1.0    | 1.0
+}
+
+test "she never skims while the player keeps to keys that don't point down" (start: Level) {
+  for keys in Keys.all {
+    expect not skims_within(30, start.swallow(), _ => Heading.along(keys.x, keys.y))
+  }
+}
+
+test "nor when they're changed or let go at any moment" (start: Level, holds: List<(Keys, u8)>) {
+  var swallow = start.swallow()
+  for (keys, ticks) in holds {
+    for _ in 0..3 * Int(ticks) {
+      swallow.fly(Heading.along(keys.x, keys.y))
+      expect not swallow.is_skimming()
+    }
+
+    expect not skims_within(4, swallow, _ => none)
+  }
+}
+
+test "nor while the pointer rests beyond a side, 2.5 m up or more" (start: Level, out: u8, up: u8) {
+  for side in [-1.0, 1.0] {
+    (x, y) = (side * (reach + F64(out) / 50.0), 2.5 + F64(up) / 50.0)
+    expect not skims_within(30, start.swallow(), bird => Heading.along(x - bird.x, y - bird.y))
+  }
+}
+
+test "left alone, she loops back from a side and flies level, no lower than 1 m" (start: Level) {
+  var swallow = start.swallow(), crossings = 0
+  for _ in 0..20 * ticks_a_second {
+    was_on_left = swallow.x < 0.0
+    swallow.fly(none)
+    expect swallow.y > 0.999
+    if swallow.x.abs() < 5.0 { expect swallow.heading.y.abs() < 1e-9 }
+    if was_on_left != (swallow.x < 0.0) { crossings += 1 }
+  }
+
+  expect crossings >= 4
+}
+
+test "a player who steers her down skims, even against a side" (start: Level) {
+  for across in [-1.0, 0.0, 1.0] {
+    expect skims_within(15, start.swallow(), _ => Heading.along(across, -1.0))
+  }
+}
