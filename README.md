@@ -34,7 +34,11 @@ plays.
 | ☆☆☆ | None of her is in the water. |
 
 Flying lower than half a meter over the puddle ripples it for everyone, until two and a half seconds
-after she climbs away.
+after she climbs away. She only skims if you steer her down: any other dive ends above that height.
+
+A side of the square turns her back in a loop, upward unless she's too high or already diving, and
+leaves her flying level. Steering away from it, straight up, or down by 30 degrees or more takes her
+out of the loop. At the top of her air she levels off, and at the bottom too.
 
 Once a round has finished, the square offers "Last album". That reopens the album as it was, with its
 own outing's title, light and buttons, whichever outing is now chosen. Closing it leaves that choice
@@ -65,6 +69,8 @@ wherever one scrolls, it says that there's more.
 - In each tick of a round, which is 1/240 s, she moves the way that she faces. She goes at least 6 mm,
   and no more than 25 mm across or up, so she neither hovers nor jumps. She stays inside her patch of
   air.
+- She never skims in a round until she's steered down, whatever else the player does and whichever
+  edge she meets. A pointer that's below her counts as steering down.
 - However long a frame stalls, it counts for at most 25 ticks, which is about a tenth of a second. At
   ten frames a second or more, no time is lost or gained.
 - The tourists who are named as next are just those whose click comes soonest.
@@ -81,6 +87,9 @@ Stet's claims about pages are experimental.
   rules/photo.tests, over 80,000 pictures from the outings and more with props placed at random.
 - That her angle is the way that she faces, and that her wings stay between 60% and fully open.
 - That she turns as she's steered, and can't linger by flying in tiny circles.
+- That a side loops her back to level flight, and that a player who steers her down does skim. That
+  from level flight at 1 m or higher she never skims while the pointer rests beyond a side, at 2.5 m
+  or higher.
 - That every outing can be flown perfectly, and that every dot in a guide's patch gives three stars.
 - That the page gives the rules the right things: the outing's plan, the player's steering, the time
   between frames, and the outing to save a score under.

@@ -4,6 +4,7 @@ import test_tabs { BrowserTab, css, open_tab, wait }
 import ./rules/camera { Pixel }
 import ./rules/heading { Heading }
 import ./rules/outings { Outing }
+import ./rules/pace { Pace }
 import ./rules/photo { Photo }
 import ./rules/round { Round }
 import ./rules/space { Point }
@@ -51,10 +52,24 @@ pub fn circling(outing: Outing, x: F64, y: F64) -> List<Photo> {
   round.album
 }
 
-// The pictures that `finished` leaves in the album, by the rules alone.
-pub fn unsteered(outing: Outing) -> List<Photo> {
-  var round = Round(outing.plan())
-  while not round.is_over() { round.advance(none) }
+// Plays Lanterns with Down held after eight seconds, so that only its later pictures are rippled.
+pub fn finished_with_a_dive() -> BrowserTab {
+  tab = take_off(outing: "Lanterns", frame_rate: 10)
+  wait(8s)
+  tab.key_down("down")
+  wait(32s)
+  tab.key_up("down")
+  tab
+}
+
+// The pictures that it leaves in the album, by the rules alone.
+pub fn pictures_with_a_dive() -> List<Photo> {
+  var round = Round(Outing.dusk.plan()), pace = Pace()
+  for _ in 0..80 {
+    for _ in 0..pace.ticks_for(100.0) { round.advance(none) }
+  }
+
+  while not round.is_over() { round.advance(Heading.along(0.0, -1.0)) }
   round.album
 }
 

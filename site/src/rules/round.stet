@@ -31,6 +31,7 @@ pub type Round {
 pub fn Round.new(plan: Plan) -> Round {
   claim identical(result.plan, plan) and result.tick == 0
   claim result.album.is_empty() and result.stars() == 0 and not result.is_rippled()
+  claim not result.swallow.may_skim
 
   Round { plan, tick: 0, swallow: Swallow(-5.0, 2.0, rightward), ticks_until_calm: 0, album: [] }
 }

@@ -2,7 +2,7 @@
 // some in a climb, and can't turn on the spot.
 import math { pi, tau }
 
-import ./heading { Heading }
+import ./heading { Heading, leftward, rightward }
 import ./pose { Pose }
 import ./puddle
 import ./space { Point }
@@ -27,6 +27,9 @@ const turn_radius = 0.75
 const edge_margin = 0.1
 const highest_upward_loop = ceiling - edge_margin - 2.0 * turn_radius
 
+// A wish that points 30 degrees or more below the level is a dive.
+const dive = -0.5
+
 pub type Swallow {
   pub readonly x: F64,
   pub readonly y: F64,
@@ -34,15 +37,22 @@ pub type Swallow {
   pub readonly speed: F64,
   // How far she is through a wingbeat, in radians.
   wingbeat: F64,
+  // Whether a side has taken over, and is looping her round to fly level and away from it.
+  is_looping_back: Bool,
+  // Whether she's been steered down, and has yet to pull out with room to spare over the water.
+  pub readonly may_skim: Bool,
 }
+  claim @may_skim or @y >= skim_height
   claim -reach <= @x <= reach and floor <= @y <= ceiling
   claim slowest <= @speed <= fastest
   claim 0.0 <= @wingbeat <= tau
 
 pub fn Swallow.new(x: F64, y: F64, heading: Heading) -> Swallow {
   require -reach <= x <= reach, floor <= y <= ceiling
+  claim result.may_skim == (y < 1.0 or heading.y < 0.0)
 
-  Swallow { x, y, heading, speed: cruising, wingbeat: 0.0 }
+  may_skim = y < 1.0 or heading.y < 0.0
+  Swallow { x, y, heading, speed: cruising, wingbeat: 0.0, is_looping_back: false, may_skim }
 }
 
 pub fn Swallow.position(self) -> Point {
@@ -79,7 +89,16 @@ pub fn Swallow.fly(edit self, wish: Heading?) {
   claim (@x - old @x - @heading.x * @speed / 240.0).abs() <= 1e-9
   claim (@y - old @y - @heading.y * @speed / 240.0).abs() <= 1e-9
 
-  @heading = @next_heading(wish)
+  // Nothing but being steered down can take her into the water.
+  spec is_steered_down = wish is some(wished) and wished.y < 0.0
+  claim if not old @may_skim and not is_steered_down { not @may_skim and not @is_skimming() }
+
+  // A player who does steer her down isn't kept from it.
+  claim if is_steered_down { @may_skim }
+
+  @is_looping_back = @has_to_loop_back(wish)
+  @may_skim = @next_may_skim(wish)
+  @heading = @next_heading(if @is_looping_back { @way_back() } else { wish })
   @change_speed()
   @move()
   @wingbeat = @next_wingbeat()
@@ -92,6 +111,40 @@ fn Swallow.next_wingbeat(self) -> F64 {
   (@wingbeat + tau * (2.6 + 2.2 * @heading.y) * tick_seconds).floor_mod(tau)
 }
 
+fn Swallow.way_back(self) -> Heading {
+  if @x < 0.0 { rightward } else { leftward }
+}
+
+// A side takes over just before she'd lose the room to turn back, and lets go once she has. If it
+// only fended her off, she'd be left flying straight up or down it.
+fn Swallow.has_to_loop_back(self, wish: Heading?) -> Bool {
+  back = @way_back()
+  if wish is some(wished) and (wished.x * back.x >= 0.0 or wished.y <= dive) { return false }
+  if @is_looping_back { return @heading.turn_to(back).abs() > 1e-9 }
+
+  (left, right) = loop_middles(@position(), @heading)
+  middle = if @turn_to(back) >= 0.0 { left } else { right }
+  @heading.x * back.x < 0.0 and reach - middle.x.abs() - turn_radius < edge_margin + @stride()
+}
+
+fn Swallow.next_may_skim(self, wish: Heading?) -> Bool {
+  claim result or @y >= skim_height
+
+  if wish is some(wished) and wished.y < 0.0 { return true }
+  if not @may_skim { return false }
+
+  // A dive that's no longer wished for runs its course, unless she's within a loop of a side.
+  nears_side = @x * @heading.x > 0.0 and @x.abs() > reach - edge_margin - 2.0 * turn_radius
+  if @heading.y < -1e-9 and not nears_side { return true }
+  (left, right) = room_to_loop(@position(), @heading, skim_height)
+  max(left, right) < edge_margin / 2.0
+}
+
+// Unless she's been steered down, her air ends where she would start to skim.
+fn Swallow.lowest(self) -> F64 {
+  if @may_skim { floor } else { skim_height }
+}
+
 // She turns as wished, unless that would leave her no room to turn from an edge.
 fn Swallow.next_heading(self, wish: Heading?) -> Heading {
   sharpest = @stride() / turn_radius
@@ -99,8 +152,8 @@ fn Swallow.next_heading(self, wish: Heading?) -> Heading {
   wished = @heading.turned_by(turn.clamp(-sharpest, sharpest))
   ahead = @position() + Point { x: wished.x, y: wished.y } * @stride()
 
-  (left, right) = room_to_loop(@position(), @heading)
-  (left_ahead, right_ahead) = room_to_loop(ahead, wished)
+  (left, right) = room_to_loop(@position(), @heading, @lowest())
+  (left_ahead, right_ahead) = room_to_loop(ahead, wished, @lowest())
   if max(left_ahead, right_ahead) >= min(edge_margin, max(left, right)) { return wished }
   @heading.turned_by(if left >= right { sharpest } else { -sharpest })
 }
@@ -113,13 +166,18 @@ fn Swallow.turn_to(self, wish: Heading) -> F64 {
 }
 
 // How far her tightest loop would pass from the nearest edge, to her left and to her right.
-fn room_to_loop(position: Point, heading: Heading) -> (F64, F64) {
-  to_left = Point { x: -heading.y, y: heading.x } * turn_radius
-  (room_around(position + to_left), room_around(position - to_left))
+fn room_to_loop(position: Point, heading: Heading, lowest: F64) -> (F64, F64) {
+  (left, right) = loop_middles(position, heading)
+  (room_around(left, lowest), room_around(right, lowest))
 }
 
-fn room_around(middle: Point) -> F64 {
-  min(reach - middle.x.abs(), min(middle.y - floor, ceiling - middle.y)) - turn_radius
+fn loop_middles(position: Point, heading: Heading) -> (Point, Point) {
+  to_left = Point { x: -heading.y, y: heading.x } * turn_radius
+  (position + to_left, position - to_left)
+}
+
+fn room_around(middle: Point, lowest: F64) -> F64 {
+  min(reach - middle.x.abs(), min(middle.y - lowest, ceiling - middle.y)) - turn_radius
 }
 
 fn Swallow.stride(self) -> F64 { @speed * tick_seconds }
@@ -139,7 +197,7 @@ fn Swallow.move(edit self) {
 
   stride = @stride()
   if (@x + @heading.x * stride).abs() > reach { @heading = @heading.flipped_across() }
-  if not (floor <= @y + @heading.y * stride <= ceiling) { @heading = @heading.flipped_up() }
+  if not (@lowest() <= @y + @heading.y * stride <= ceiling) { @heading = @heading.flipped_up() }
   @x += @heading.x * stride
   @y += @heading.y * stride
 }

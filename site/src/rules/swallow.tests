@@ -138,6 +138,11 @@ test "nor while the pointer rests beyond a side, 2.5 m up or more" (start: Level
   }
 }
 
+test "nor when the pointer turns her downward, too near a side to come all the way round" {
+  start = Swallow(-5.94, 3.18, rightward)
+  expect not skims_within(30, start, bird => Heading.along(-6.55 - bird.x, 2.5 - bird.y))
+}
+
 test "left alone, she loops back from a side and flies level, no lower than 1 m" (start: Level) {
   var swallow = start.swallow(), crossings = 0
   for _ in 0..20 * ticks_a_second {
@@ -149,6 +154,17 @@ test "left alone, she loops back from a side and flies level, no lower than 1 m"
   }
 
   expect crossings >= 4
+}
+
+test "a dive that the player began ends in a skim, even if they let go" {
+  diving = after(Swallow(-3.0, 4.0, rightward), Heading.along(0.0, -1.0), 60)
+  expect skims_within(2, diving, _ => none)
+}
+
+test "the player can take her out of a side's loop" {
+  looping = after(Swallow(-5.0, 2.0, leftward), none, 100)
+  expect looping.is_looping_back
+  expect after(looping, Heading.along(0.0, 1.0), 200).heading.y > 0.999
 }
 
 test "a player who steers her down skims, even against a side" (start: Level) {

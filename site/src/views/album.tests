@@ -1,6 +1,8 @@
 import test_tabs { css, role, wait }
 
-import ../helpers { circling, expect_shows, finished, place_of, take_off, unsteered }
+import ../helpers {
+  circling, expect_shows, finished, finished_with_a_dive, pictures_with_a_dive, place_of, take_off,
+}
 
 with test_tabs
 
@@ -39,8 +41,8 @@ test "the album holds the pictures that were actually taken, and adds up their s
 }
 
 test "each print has its own framing, props and water, and her as she was" {
-  tab = finished(outing: "Lanterns")
-  photos = unsteered(:dusk)
+  tab = finished_with_a_dive()
+  photos = pictures_with_a_dive()
   expect photos.any(photo => photo.is_rippled) and photos.any(photo => not photo.is_rippled)
   for i, photo in photos { expect_shows(tab, ".prints li:nth-child({i + 1})", photo) }
 }

@@ -1,6 +1,6 @@
 import test_tabs { css, role }
 
-import ../helpers { expect_shows, finished, place_of, unsteered }
+import ../helpers { expect_shows, finished, finished_with_a_dive, pictures_with_a_dive, place_of }
 
 with test_tabs
 
@@ -36,10 +36,11 @@ test "the arrow keys leaf through the pictures" {
 
 test "the enlargement and the wider view both show the picture that was opened" {
   set_time_limit(120s)
-  tab = finished(outing: "Lanterns")
-  photos = unsteered(:dusk)
+  tab = finished_with_a_dive()
+  photos = pictures_with_a_dive()
 
   // The second is a close one of calm water, and the fourth is a wide one of ripples.
+  expect not photos[1].is_rippled and photos[3].is_rippled
   for number in [2, 4] {
     tab.click("Open picture {number}")
     expect_shows(tab, ".enlargement", photos[number - 1])
