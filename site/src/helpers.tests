@@ -42,9 +42,19 @@ pub fn finished(outing: Str = "First light") -> BrowserTab {
   tab
 }
 
+// The round that a page has after this many frames with no steering, at ten a second.
+fn unsteered(outing: Outing, frames: Int) -> Round {
+  var round = Round(outing.plan()), pace = Pace()
+  for _ in 0..frames {
+    for _ in 0..pace.ticks_for(100.0) { round.advance(none) }
+  }
+
+  round
+}
+
 // The pictures of a flight by the rules alone, with the pointer left at one place.
-pub fn circling(outing: Outing, x: F64, y: F64) -> List<Photo> {
-  var round = Round(outing.plan())
+pub fn circling(outing: Outing, x: F64, y: F64, after_frames: Int = 0) -> List<Photo> {
+  var round = unsteered(outing, after_frames)
   while not round.is_over() {
     round.advance(Heading.along(x - round.swallow.x, y - round.swallow.y))
   }
@@ -64,11 +74,7 @@ pub fn finished_with_a_dive() -> BrowserTab {
 
 // The pictures that it leaves in the album, by the rules alone.
 pub fn pictures_with_a_dive() -> List<Photo> {
-  var round = Round(Outing.dusk.plan()), pace = Pace()
-  for _ in 0..80 {
-    for _ in 0..pace.ticks_for(100.0) { round.advance(none) }
-  }
-
+  var round = unsteered(:dusk, 80)
   while not round.is_over() { round.advance(Heading.along(0.0, -1.0)) }
   round.album
 }

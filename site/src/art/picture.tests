@@ -3,10 +3,12 @@ import test_tabs { BrowserTab, css, wait }
 import ../helpers { circling, coincide, moved, numbers_in, path_of, take_off, transforms }
 import ../rules/camera { Pixel }
 import ../rules/outings { Outing }
+import ../rules/pose { Pose }
 import ../rules/puddle
 import ../rules/sight { direct_hindrance, reflected_hindrance }
 import ../rules/space { Point, tower_top }
 import ../rules/tourists { Tourist }
+import ../views/spectator { spectator }
 
 with test_tabs
 
@@ -56,6 +58,45 @@ test "she can be seen in the album's pictures just where she was judged to be" {
   }
 
   expect sights.has((true, true)) and sights.has((true, false)) and sights.has((false, true))
+}
+
+// These run the length of her body and across her wings, 2 cm apart and well inside her outline.
+fn points_on(bird: Pose) -> List<Point> {
+  body = List.filled_by(14, i => Point { x: 0.02 * F64(i) - 0.12 })
+  wings = List.filled_by(13, i => Point { x: 0.03, y: (0.02 * F64(i) - 0.12) * bird.spread })
+  (sine, cosine) = (bird.angle.sin(), bird.angle.cos())
+  (body + wings).map(
+    point => bird.position
+      + Point { x: point.x * cosine - point.y * sine, y: point.x * sine + point.y * cosine }
+  )
+}
+
+test "a lantern's post doesn't cut through a perfect picture, and the lantern still hides her" {
+  set_time_limit(180s)
+
+  // The pointer arrives just in time to have her there for that picture.
+  (tourist, x, y, frames, number) =
+    each((Tourist.odile, -2.2, 1.6, 285, 11), (Tourist.marisol, 3.75, 1.4, 159, 6))
+
+  photo = circling(:dusk, x, y, after_frames: frames)[number - 1]
+  expect photo.tourist == tourist and (photo.bird.position - Point { x, y }).length() < 0.011
+  for degrees in 0..360 {
+    bird = Pose { position: Point { x, y }, angle: F64(degrees).to_radians() }
+    expect Photo { ..photo, bird }.stars() == 3
+  }
+
+  tab = take_off(outing: "Lanterns", frame_rate: 10)
+  wait(100ms * frames)
+  pointer = spectator.project(Point { x, y })
+  tab.point_at(css(".action"), pointer.x, pointer.y)
+  wait(40s - 100ms * frames)
+  tab.click("Open picture {number}")
+  expect tab.texts(css(".notes .stars")) == ["★★★"]
+  for point in points_on(photo.bird) {
+    expect is_on_top(tab, ".mirrored-bird", photo, point.mirrored())
+  }
+
+  expect is_on_top(tab, ".prop", photo, photo.bird.position)
 }
 
 test "each picture has the tower, its reflection and the water's edge where the rules do" {
