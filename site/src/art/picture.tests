@@ -1,7 +1,7 @@
 import test_tabs { BrowserTab, css, wait }
 
 import ../helpers { circling, coincide, moved, numbers_in, path_of, take_off, transforms }
-import ../rules/camera { Pixel }
+import ../rules/camera { Pixel, photo_width }
 import ../rules/outings { Outing }
 import ../rules/pose { Pose }
 import ../rules/puddle
@@ -25,6 +25,51 @@ test "only props are drawn over her, and only they and the ground over her refle
   expect tab.count(css(".odile .picture .mirrored-bird ~ *")) == 4
   expect tab.count(css(".odile .picture .mirrored-bird ~ .prop")) == 4
   expect tab.count(css(".odile .picture > :first-child > .mirrored-bird")) == 1
+}
+
+// Expects the drawings to fill just the boxes that the rules give the props, the farthest first.
+fn expect_only_props(tab: BrowserTab, picture: Str, drawings: Str, corners: [(Pixel, Pixel)]) {
+  frame = tab.bounding_box(css(picture))
+  scale = frame.width / photo_width
+  boxes = tab.bounding_boxes(css("{picture} {drawings}"))
+  expect boxes.size == corners.size
+  for i, box in boxes {
+    (one, other) = corners[i]
+    expect (box.x - frame.x).is_near(scale * one.x, 1.0)
+    expect (box.y - frame.y).is_near(scale * min(one.y, other.y), 1.0)
+    expect box.width.is_near(scale * (other.x - one.x), 1.0)
+    expect box.height.is_near(scale * (other.y - one.y).abs(), 1.0)
+  }
+}
+
+// The order of drawing is the same wherever she is, so this covers every pose.
+test "whatever is drawn over her or her reflection is something that's judged to block a view" {
+  set_time_limit(120s)
+  for outing in Outing.all.filter(each => not each.plan().props.is_empty()) {
+    tab = take_off(outing: outing.title)
+    for tourist in Tourist.all {
+      viewer = tourist.camera(outing.plan().framing(tourist))
+      corners = outing.plan().props.sorted_by(prop => -prop.middle.z).map(prop => {
+        half = Point { x: prop.width, y: prop.height } / 2.0
+        (prop.middle - half, prop.middle + half)
+      })
+
+      real = corners.map(((one, other)) => (viewer.project(one), viewer.project(other)))
+      mirrored = corners.map(
+        ((one, other)) => (viewer.project(one.mirrored()), viewer.project(other.mirrored()))
+      )
+
+      picture = ".viewfinder.{tourist.name} .picture"
+      expect_only_props(tab, picture, ".bird ~ *", real)
+      expect_only_props(tab, picture, ".mirrored-bird ~ *", mirrored)
+
+      // The town and the ground come after the reflection too, and so may what's kept to dry land.
+      scenery = "use, .water, .wet-edge, .paving, .stones, [clip-path^='url(#dry-']"
+      expect_only_props(tab, picture, "> :first-child ~ :not({scenery}, .bird)", real)
+    }
+
+    tab.close()
+  }
 }
 
 // Whether Chromium finds this drawing on top, where a point falls in the enlarged picture.
