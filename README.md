@@ -95,8 +95,9 @@ Stet's claims about pages are experimental.
   between frames, and the outing to save a score under.
 - That the page draws what was judged. Her outline and its mirror image run through the points that
   she's judged by, and any 3 cm of her that's drawn is judged. The props, the tower and the water's
-  edge are where the rules have them, and only a prop covers her in the sky. Chromium is asked which
-  shape is on top, round the outline of each kind of prop, and at her middle in one album's pictures.
+  edge are where the rules have them, and only a prop covers her, never its post. Chromium is asked
+  which shape is on top, round the outline of each kind of prop, at her middle in one album's
+  pictures, and across her reflection in two that have her behind a post.
 - That she stands out from the sky and from the water in each outing's light. test/colors.py reads the
   pixels of one viewfinder.
 - The seconds that a finger counts down, and the controls, pausing, saving and layout.
@@ -107,8 +108,9 @@ Stet's claims about pages are experimental.
 
 - "All of her" means her middle, and points all round her outline that are at most 3 cm apart. That's
   a pixel or two of a picture.
-- She flies in one upright plane, and props are flat. Their posts and strings are drawn, but aren't
-  obstructions. Nor are the tourists, who are outside each other's frames.
+- She flies in one upright plane, and props are flat. Their posts and strings aren't obstructions, so
+  pictures and viewfinders draw them, and their rings on the water, behind her and her reflection. Nor
+  are the tourists, who are outside each other's frames.
 - A camera aims by sliding its frame and not by tilting, as an architect's does.
 
 **A limit:** the very rim of a patch isn't safe. Its dots are, but it's painted 8 cm beyond them, so

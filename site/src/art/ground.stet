@@ -43,6 +43,11 @@ fn outline(camera: Camera, stone: Point) -> Text {
   "M{coordinates(left)}{arc} {width.to_fixed(1)} 0{arc} {(-width).to_fixed(1)} 0"
 }
 
+// Everything but the puddle, as a path to fill by the even-odd rule.
+pub fn all_but_water(camera: Camera) -> Text {
+  "M{-far} {-far}H{far}V{far}H{-far}z{puddle_outline(camera)}"
+}
+
 pub view Ground(camera: Camera) {
   live top = camera.project(Point { z: houses_z }).y - 1.0
   live water = puddle_outline(camera)

@@ -163,6 +163,11 @@ test "each picture has the tower, its reflection and the water's edge where the 
     in_view = puddle.rim().filter(point => viewer.frames(point))
     expect in_view.size > 10
     expect in_view.all(point => edge.any(drawn => coincide(drawn, viewer.project(point))))
+
+    // The posts that are drawn after her reflection are kept out of that same hole.
+    clip = tab.attribute(css("{picture} > [clip-path]"), "clip-path") else panic("no clip")
+    dry = "{clip.replace("url(", "").replace(")", "")} > [clip-rule='evenodd']"
+    expect path_of(tab, dry).ends_with("z{hole}")
   }
 }
 

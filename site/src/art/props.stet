@@ -7,9 +7,18 @@ import ./projection { card }
 pub view Props(camera: Camera, all: [Prop], is_mirrored: Bool = false) {
   for i, prop in all.sorted_by(prop => -prop.middle.z) key i {
     <g class="prop tint-{i}" transform={card(camera, prop.middle, is_mirrored: is_mirrored)}>
-      <Support prop={prop}/>
       // The artwork runs from -50 to 50 each way, so this stretches it to the prop's size.
       <g transform="scale({prop.width} {prop.height})"><Artwork prop={prop}/></g>
+    </g>
+  }
+}
+
+// The posts, the strings and their rings on the water. They block no view, so they're drawn apart
+// from the props, and a picture can put her in front of them.
+pub view Supports(camera: Camera, all: [Prop], is_mirrored: Bool = false) {
+  for i, prop in all key i {
+    <g class="support" transform={card(camera, prop.middle, is_mirrored: is_mirrored)}>
+      <Support prop={prop}/>
     </g>
   }
 }

@@ -1,5 +1,5 @@
 // The things in the square that can block a view. Each is flat, and faces the tourists. Only its
-// outline counts, and not its string or post, which can cover part of a bird but never all of her.
+// outline counts, and not its string or post, which a picture draws behind her.
 import ./space { Point }
 
 pub type Outline = box | oval | dome

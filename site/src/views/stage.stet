@@ -3,7 +3,7 @@ import ../art/bird { Bird }
 import ../art/ground { Ground }
 import ../art/people { Person }
 import ../art/projection { puddle_outline }
-import ../art/props { Props }
+import ../art/props { Props, Supports }
 import ../art/town { Buildings, Sky }
 import ../controls
 import ../game
@@ -48,6 +48,7 @@ view Backdrop() {
     <g class.rippled={@is_rippled}>
       <Sky camera={spectator} is_mirrored={true}/>
       <Buildings camera={spectator} is_mirrored={true}/>
+      <Supports camera={spectator} all={game.plan.props} is_mirrored={true}/>
       <Props camera={spectator} all={game.plan.props} is_mirrored={true}/>
     </g>
     <Sky camera={spectator}/>
@@ -78,6 +79,7 @@ view Action() {
     </g>
     <Trail/>
     <Bird camera={spectator} pose={@pose}/>
+    <Supports camera={spectator} all={game.plan.props}/>
     <Props camera={spectator} all={game.plan.props}/>
     if saved.shows_guides { <Guides/> }
     // The player can always see her, even behind a prop or a guide.
