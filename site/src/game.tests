@@ -70,6 +70,15 @@ test "Ctrl+P is left to the browser" {
   expect not tab.is_visible(role(:dialog, "Paused"))
 }
 
+test "a key that's held through a pause still steers" {
+  tab = take_off()
+  tab.key_down("up")
+  tab.press("p")
+  tab.click("Keep flying")
+  wait(1s)
+  expect (tab.attribute(css(".action > .bird"), "transform") else "").ends_with("rotate(-90.0)")
+}
+
 test "a key that's let go during a pause doesn't stick" {
   tab = take_off()
   tab.key_down("up")
