@@ -1,6 +1,8 @@
 import test_tabs { BrowserTab, css, open_blank_tab, open_tab, role, wait }
 
-import ./helpers { swallow_at, take_off }
+import ./helpers { finished, swallow_at, take_off }
+import ./rules/heading { rightward }
+import ./rules/swallow { Swallow }
 
 with test_tabs
 
@@ -87,6 +89,95 @@ test "while she warms up she flies by herself, until the player takes over" {
   tab.key_down("down")
   wait(2s)
   expect swallow_at(tab).y < 0.5
+}
+
+table Key | x: F64 | y: F64 {
+  up      | 0.0    | 1.0
+  s       | 0.0    | -1.0
+  left    | -1.0   | 0.0
+}
+
+type Step = flip(Key) | next_screen | start_over | back_to_the_square | leave_the_window
+type Steps = List<Step> where it.size <= 10
+
+// No time passes until the end, so that she always sets off from the start.
+test "she's steered by just the keys that are down, on whichever screen they moved" (steps: Steps) {
+  set_time_limit(120s)
+  tab = take_off(frame_rate: 10)
+  var down = Set<Key>(), steering = Set<Key>()
+  for step in steps {
+    is_paused = tab.is_visible("Keep flying")
+    match step {
+      :flip(key) if down.has(key) => {
+        tab.key_up(key.name)
+        down.swap_remove(key)
+        steering.swap_remove(key)
+      }
+      :flip(key) => {
+        tab.key_down(key.name)
+        down.add(key)
+        steering.add(key)
+      }
+      :next_screen => if tab.is_visible("Take off") {
+        tab.click("Take off")
+      } else {
+        tab.press("escape")
+      }
+      :start_over => if is_paused { tab.click("Start over") }
+      :back_to_the_square => if is_paused { tab.click("Back to the square") }
+      :leave_the_window => {
+        tab.hide()
+        tab.show()
+        steering = Set<Key>()
+      }
+    }
+  }
+
+  for button in ["Take off", "Keep flying"] {
+    if tab.is_visible(button) { tab.click(button) }
+  }
+
+  // A frame or two may go by before her clock starts.
+  wait(1s)
+  var push = Point {}
+  for key in steering { push = push + Point { x: key.x, y: key.y } }
+  drawn = swallow_at(tab)
+  var expected = Swallow(-5.0, 2.0, rightward), nearest = 1.0
+  for tick in 1..=240 {
+    expected.fly(Heading.along(push.x, push.y))
+    if tick >= 190 {
+      nearest = min(nearest, (expected.position() - drawn).length())
+    }
+  }
+
+  expect nearest < 0.01
+}
+
+test "a key that's pressed in the album or a close-up steers her when she flies again" {
+  set_time_limit(120s)
+  tab = finished()
+  is_close_up = each(false, true)
+  if is_close_up { tab.click("Open picture 1") }
+  tab.key_down("up")
+  tab.key_down("left")
+  tab.key_up("left")
+  if is_close_up { tab.click("Back to the album") }
+  tab.click("Fly again")
+  wait(1s)
+  expect swallow_at(tab).x.is_near(-4.25, 0.02) and swallow_at(tab).y > 3.5
+}
+
+test "after a pause or a take-off, the pointer is ignored until it moves" {
+  button = each("Keep flying", "Start over")
+  tab = take_off()
+  tab.point_at(css(".action"), 200.0, 100.0)
+  tab.press("p")
+  tab.press_in(button, "enter")
+  wait(500ms)
+  expect swallow_at(tab).x > -4.0 and swallow_at(tab).y.is_near(2.0, 0.01)
+  tab.point_at(css(".action"), 201.0, 100.0)
+  wait(500ms)
+  expect swallow_at(tab).y > 2.3
 }
 
 fn has_ripples(tab: BrowserTab) -> Bool { tab.count(css(".rippled")) > 0 }
