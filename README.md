@@ -16,7 +16,9 @@ been tried in Chromium.
 ## How to play
 
 Choose an outing and take off. She flies toward the pointer or your finger, or the way that the arrow
-keys or WASD point. P or Escape pauses, and so does leaving the window.
+keys or WASD point. P or Escape pauses, and so does leaving the window. A key that's still held at a
+take-off, or when a pause ends, steers at once, but leaving the window lets go of them all. At those
+times the pointer is ignored until it moves.
 
 A finger tightens on each shutter before it clicks. There are two ways to a perfect picture: pass just
 above the top of a frame, or hide behind something that the reflected light passes under. The guides

@@ -25,8 +25,7 @@ claim before saved.record(_, stars) {
 claim never uses Round.advance except [game.fly]
 
 fn press(event: KeyEvent) {
-  // These are the browser's own shortcuts.
-  if event.ctrl or event.meta or event.alt { return }
+  if controls.is_browser_shortcut(event) { return }
 
   if game.phase == :flying and event.key is "Escape" | "p" | "P" and not event.repeat {
     event.prevent_default()

@@ -22,6 +22,8 @@ pub fn wish(from: Point) -> Heading? {
   Heading.along(push.x, push.y)
 }
 
+pub fn is_browser_shortcut(event: KeyEvent) -> Bool { event.ctrl or event.meta or event.alt }
+
 pub fn press(event: KeyEvent) {
   if push_of(event.code) is none { return }
   event.prevent_default()
@@ -32,9 +34,15 @@ pub fn press(event: KeyEvent) {
 
 pub fn release(event: KeyEvent) { @held_keys.swap_remove(event.code) }
 
-// A dialog that Escape leads to needs this, or the same press would go on to close it.
-pub fn ignore_held_escape(event: KeyEvent) {
+// The page doesn't hear a key that goes down in a dialog, so every dialog passes its keys here.
+pub fn press_in_dialog(event: KeyEvent) {
+  // Otherwise the press of Escape that led to a dialog would go on to close it.
   if event.key == "Escape" and event.repeat { event.prevent_default() }
+
+  // It may still be held when she flies on. Until then it's the dialog's, to scroll with.
+  if push_of(event.code) is not none and not is_browser_shortcut(event) {
+    @held_keys.add(event.code)
+  }
 }
 
 pub fn point_at(target: Point) {
@@ -42,8 +50,10 @@ pub fn point_at(target: Point) {
   @has_steered = true
 }
 
-pub fn let_go() {
-  @held_keys = Set<Text>()
+// The pointer may have left its last place, so it's ignored until it moves. Held keys still count.
+pub fn start_afresh() {
   @pointer = none
   @has_steered = false
 }
+
+pub fn release_all() { @held_keys = Set<Text>() }

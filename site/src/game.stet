@@ -39,7 +39,7 @@ tested claim if @phase == :finished { @round.album.size == @plan.clicks.size }
 fn warm_up(at: Outing) -> Round { Round(Plan { ..at.plan(), clicks: [] }) }
 
 pub fn choose(chosen: Outing) {
-  controls.let_go()
+  controls.start_afresh()
   @outing = chosen
   @round = warm_up(chosen)
   @wake = Wake()
@@ -48,14 +48,14 @@ pub fn choose(chosen: Outing) {
 
 pub fn start() {
   sound.wake_up()
-  controls.let_go()
+  controls.start_afresh()
   @round = Round(@plan)
   @wake = Wake()
   @phase = :flying
 }
 
 pub fn pause() {
-  controls.let_go()
+  controls.start_afresh()
   if @phase == :flying { @phase = :paused }
 }
 
@@ -98,6 +98,7 @@ task fly {
 task notice_leaving {
   loop {
     await Window.wait_for(["blur"])
+    controls.release_all()
     pause()
   }
 }

@@ -19,7 +19,7 @@ pub view Album() {
     class="album"
     aria-label="Album"
     on.close={game.choose(game.outing)}
-    on.keydown={controls.ignore_held_escape(event)}
+    on.keydown={controls.press_in_dialog(event)}
   >
     <header>
       <hgroup>

@@ -3,6 +3,7 @@ import extra/zoomable { Zoomable }
 import widgets/dialog
 
 import ../art/picture { Picture, Scene }
+import ../controls
 import ../rules/camera { Pixel, photo_height, photo_width }
 import ../rules/photo { Photo }
 import ../rules/pose
@@ -19,6 +20,7 @@ pub view CloseUp(photos: [Photo], first: Size, on.close) {
     class="close-up"
     aria-label="{@photo.tourist.title}'s picture"
     on.close={on.close()}
+    on.keydown={controls.press_in_dialog(event)}
   >
     <div class="enlargement">
       <Zoomable label="The pictures" index={@shown} count={photos.size} on.swipe={@shown = value}>

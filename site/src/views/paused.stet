@@ -7,7 +7,7 @@ pub view Paused() {
   <dialog.Dialog
     aria-label="Paused"
     on.close={game.resume()}
-    on.keydown={controls.ignore_held_escape(event)}
+    on.keydown={controls.press_in_dialog(event)}
   >
     <h2>"Everyone holds still"</h2>
     <p>{game.outing.advice}</p>
