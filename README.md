@@ -102,6 +102,7 @@ Stet's claims about pages are experimental.
   pictures, and across her reflection in two that have her behind a post.
 - That she stands out from the sky and from the water in each outing's light. test/colors.py reads the
   pixels of one viewfinder.
+- That a reopened album has the pictures that were taken, with its own outing's light and buttons.
 - The seconds that a finger counts down, and the controls, pausing, saving and layout.
 
 **Not checked:** no test looks at any other colors, or listens to the sounds.

@@ -36,8 +36,11 @@ fn press(event: KeyEvent) {
 }
 
 view Page() {
+  // Every picture shares one drawing of the sky, so the whole page takes an open album's light.
+  live lit_as = game.on_show?.outing else game.outing
+
   <main
-    class="game light at-{game.outing.name}"
+    class="game light at-{@lit_as.name}"
     on.keydown={press(event)}
     on.keyup={controls.release(event)}
   >
@@ -50,6 +53,6 @@ view Page() {
     <Bar/>
     <tooltips.Tooltips/>
     if game.phase == :paused { <Paused/> }
-    if game.phase == :finished { <Album/> }
+    if game.on_show is some(finished) { <Album finished={finished}/> }
   </main>
 }

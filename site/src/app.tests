@@ -80,6 +80,22 @@ test "everything fits a phone either way up, a tablet and a desktop" {
   }
 }
 
+test "the bar still fits once it offers the last album" {
+  set_time_limit(120s)
+  tab = finished()
+  tab.press("escape")
+  for (width, height) in [(360, 640), (667, 375), (844, 390), (820, 1180), (1366, 768)] {
+    tab.resize(width, height)
+    expect not tab.overflows_horizontally(css(".bar, .outing"))
+    for box in tab.bounding_boxes(css(".bar button")) {
+      expect box.x >= 0.0 and box.x + box.width <= F64(width)
+      expect box.y + box.height <= F64(height)
+    }
+
+    expect tab.bounding_box("Sound").y < tab.bounding_box("Take off").y + 10.0
+  }
+}
+
 test "random clicks and keys don't break it" {
   set_time_limit(120s)
   tab = open_tab("/")

@@ -16,13 +16,19 @@ const ticks_of_warning = [ticks_a_second, ticks_a_second / 2]
 // While she warms up, the viewfinders work but nobody clicks.
 pub type Phase = warming_up | flying | paused | finished
 
+// A round that was flown to its end, and whether it did better than every earlier one.
+pub data Finished { outing: Outing, round: Round, beat_best: Bool }
+
 pub var phase = Phase.warming_up
 pub var outing = Outing.dawn
 pub var round = warm_up(Outing.dawn)
 pub var wake = Wake()
 
-// Whether the last round to finish did better than every earlier one.
-pub var beat_best = false
+pub var last_finished: Finished? = none
+var is_looking_back = false
+
+// The round whose album is open, either as it ends or later, from the square.
+pub live on_show = if @phase == :finished or @is_looking_back { @last_finished } else { none }
 
 pub live plan = @outing.plan()
 pub live next_click = @round.plan.first_click_after(@round.tick)
@@ -36,6 +42,10 @@ tested claim if @phase != :warming_up { @round.plan.clicks == @plan.clicks }
 // The album is only shown once every click has its picture.
 tested claim if @phase == :finished { @round.album.size == @plan.clicks.size }
 
+tested claim if @on_show is some(shown) {
+  shown.round.album.size == shown.outing.plan().clicks.size
+}
+
 fn warm_up(at: Outing) -> Round { Round(Plan { ..at.plan(), clicks: [] }) }
 
 pub fn choose(chosen: Outing) {
@@ -44,7 +54,10 @@ pub fn choose(chosen: Outing) {
   @round = warm_up(chosen)
   @wake = Wake()
   @phase = :warming_up
+  @is_looking_back = false
 }
+
+pub fn reopen_album() { @is_looking_back = true }
 
 pub fn start() {
   sound.wake_up()
@@ -64,7 +77,8 @@ pub fn resume() {
 }
 
 fn finish() {
-  @beat_best = saved.best(@outing).map(best => @round.stars() > best) else false
+  beat_best = saved.best(@outing).map(best => @round.stars() > best) else false
+  @last_finished = Finished { outing: @outing, round: @round, beat_best }
   saved.record(@outing, @round.stars())
   @phase = :finished
 }
@@ -82,7 +96,7 @@ fn tick() {
 }
 
 task fly {
-  run while @phase is :warming_up | :flying
+  run while @phase is :warming_up | :flying and not @is_looking_back
 
   var last_frame = await Window.next_frame()
   var pace = Pace()

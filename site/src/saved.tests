@@ -43,6 +43,11 @@ test "the best score for each outing is kept, and a worse one doesn't replace it
   better = tab.texts(css(".score"))
   expect better != ["★ 0 of 18"] and tab.is_visible("Your best yet")
 
+  // It's still the best when it's reopened.
+  tab.press("escape")
+  tab.click("Last album")
+  expect tab.texts(css(".score")) == better and tab.is_visible("Your best yet")
+
   tab.click("Fly again")
   fly_badly(tab)
   expect not tab.is_visible("Your best yet")

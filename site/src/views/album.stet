@@ -3,15 +3,16 @@ import widgets/dialog
 
 import ../art/picture { Picture }
 import ../controls
-import ../game
+import ../game { Finished }
+import ../rules/outings { Outing }
 import ../rules/photo { Photo, most_stars }
 import ../words
 import ./close_up { CloseUp }
 import ./stars { Stars }
 
-pub view Album() {
+pub view Album(finished: Finished) {
   var opened: Size? = none
-  live photos = game.round.album
+  live photos = finished.round.album
   live perfect = @photos.count(photo => photo.stars() == most_stars)
 
   // A stray click from a player who's still steering mustn't close it.
@@ -23,18 +24,18 @@ pub view Album() {
   >
     <header>
       <hgroup>
-        <h2>{game.outing.title}</h2>
+        <h2>{finished.outing.title}</h2>
         <p>"{words.review(@perfect, @photos.size)} Open one for a closer look."</p>
       </hgroup>
-      if game.beat_best { <p class="record">"Your best yet"</p> }
-      <p class="score">"★ {game.round.stars()} of {game.plan.possible_stars()}"</p>
+      if finished.beat_best { <p class="record">"Your best yet"</p> }
+      <p class="score">"★ {finished.round.stars()} of {finished.round.plan.possible_stars()}"</p>
     </header>
     <ol class="prints" style.--columns={if @photos.size <= 6 { 6 } else { @photos.size / 2 }}>
       for i, photo in @photos key i {
         <li style.--order={i}><Print photo={photo} number={i + 1} on.open={@opened = i}/></li>
       }
     </ol>
-    <Choices/>
+    <Choices outing={finished.outing}/>
   </dialog.AlertDialog>
   if @opened is some(opened) {
     <CloseUp photos={@photos} first={opened} on.close={@opened = none}/>
@@ -54,11 +55,16 @@ view Print(photo: Photo, number: Int, on.open) {
   <p class="caption"><b>{words.verdict(photo)}</b> <small>{words.explanation(photo)}</small></p>
 }
 
-view Choices() {
+view Choices(outing: Outing) {
+  fn fly_again() {
+    game.choose(outing)
+    game.start()
+  }
+
   <footer class="row">
     <button class="ghost" on.click={game.choose(game.outing)}>"Back to the square"</button>
-    <button autofocus on.click={game.start()}>"Fly again"</button>
-    if game.outing.next() is some(next) {
+    <button autofocus on.click={fly_again()}>"Fly again"</button>
+    if outing.next() is some(next) {
       <button class="primary" on.click={game.choose(next)}>"Next: {next.title}"</button>
     }
   </footer>

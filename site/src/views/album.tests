@@ -1,4 +1,4 @@
-import test_tabs { css, role, wait }
+import test_tabs { BrowserTab, css, role, wait }
 
 import ../helpers {
   circling, expect_shows, finished, finished_with_a_dive, pictures_with_a_dive, place_of, take_off,
@@ -68,4 +68,73 @@ test "the last outing has no next, and Escape goes back to the square" {
   expect tab.texts(css(".album footer button")) == ["Back to the square", "Fly again"]
   tab.press("escape")
   expect tab.is_visible("Take off") and not tab.is_visible(css(".album"))
+}
+
+fn is_chosen(tab: BrowserTab, outing: Str) -> Bool {
+  tab.attribute(role(:button, outing), "aria-pressed") == "true"
+}
+
+fn album_words(tab: BrowserTab) -> List<Text> {
+  tab.texts(css(".album header, .prints li, .album footer button"))
+}
+
+test "the last album reopens as it was, until another round is finished" {
+  set_time_limit(180s)
+  tab = take_off(frame_rate: 10)
+  tab.click("Pause")
+  tab.click("Back to the square")
+  expect not tab.is_visible("Last album")
+
+  tab.click("Take off")
+  tab.point_at(css(".action"), 770.0, 275.5)
+  wait(31s)
+  first_seen = album_words(tab)
+  tab.press("escape")
+  tab.click("Lanterns")
+  tab.click("Take off")
+  wait(4s)
+  expect tab.count(css(".film .stars")) == 1 and not tab.is_visible("Last album")
+  tab.click("Pause")
+  tab.click("Back to the square")
+
+  tab.click("Last album")
+  expect album_words(tab) == first_seen and tab.count(css(".game.at-dawn")) == 1
+  expect tab.texts(css(".album h2, .score")) == ["First light", "★ 8 of 18"]
+  for i, photo in circling(:dawn, 2.0, 3.4) {
+    expect_shows(tab, ".prints li:nth-child({i + 1})", photo)
+    tab.click("Open picture {i + 1}")
+    expect_shows(tab, ".enlargement", photo)
+    tab.click("Back to the album")
+  }
+
+  tab.press("escape")
+  expect is_chosen(tab, "Lanterns") and tab.count(css(".game.at-dusk")) == 1
+  expect tab.texts(css(".outing small"))
+    == ["★ 8 of 18", "8 pictures", "8 pictures", "10 pictures", "12 pictures"]
+
+  tab.click("Take off")
+  wait(40s)
+  tab.click("Back to the square")
+  tab.click("Last album")
+  expect tab.texts(css(".album h2")) == ["Lanterns"] and tab.count(css(".print")) == 12
+}
+
+test "a reopened album's buttons are its own outing's" {
+  set_time_limit(120s)
+  tab = finished()
+  tab.press("escape")
+  tab.click("Lanterns")
+  tab.click("Last album")
+  tab.click("Back to the square")
+  expect is_chosen(tab, "Lanterns") and tab.is_focused("Last album")
+
+  tab.click("Last album")
+  tab.click("Next: Balloons")
+  expect is_chosen(tab, "Balloons") and not tab.is_visible(css(".album"))
+
+  tab.click("Last album")
+  tab.click("Fly again")
+  expect tab.texts(css(".total")) == ["★ 0 of 18"] and not tab.is_visible(css(".album"))
+  wait(6s)
+  expect tab.count(css(".film .stars")) == 1 and tab.count(css(".game.at-dawn")) == 1
 }

@@ -33,6 +33,7 @@
 .outing[aria-pressed="true"] { box-shadow: 0 0 0 2px var(--ink), 0 0 0 4px var(--paper) }
 
 .start { flex: none; height: 3.2rem; padding-inline: 1.8rem; font-size: 1.15rem }
+.last-album { flex: none; height: 2.5rem; padding-inline: 0.8rem; border-radius: 8px; background: #ffffff1c; color: inherit; white-space: nowrap }
 
 .film { display: flex; gap: 4px; min-width: 0; margin: 0; padding: 0; list-style: none }
 
@@ -58,10 +59,10 @@
 .tools { display: flex; gap: 8px }
 
 .tool { display: grid; flex: none; place-content: center; width: 2.5rem; height: 2.5rem; border-radius: 50%; background: #ffffff1c; color: inherit }
-.tool:hover { background: #ffffff38 }
+.tool:hover, .last-album:hover { background: #ffffff38 }
 
 @media (width < 60rem) and (aspect-ratio < 1.1) {
-  .bar { flex-wrap: wrap; min-height: 7.4rem; padding-inline: 10px }
+  .bar { flex-wrap: wrap; column-gap: 10px; min-height: 7.4rem; padding-inline: 10px }
   .outings, .film { flex: 0 0 100%; justify-content: center }
 }
 
@@ -69,7 +70,7 @@
   .outings { gap: 6px }
   .outing { padding: 4px 1px; font-size: 0.72rem; line-height: 1.2 }
   .outing small { font-size: 0.68rem }
-  .start { height: 2.6rem }
+  .start { height: 2.6rem; padding-inline: 1.2rem }
   .film { gap: 2px }
   .film li { height: 2.4rem; font-size: 0.62rem }
   .film b { max-width: 100%; overflow: hidden; font-size: 0.9em; font-weight: 400; letter-spacing: -0.03em }

@@ -12,6 +12,9 @@ pub view Bar() {
     if game.phase == :warming_up {
       <Outings/>
       <button class="primary start" autofocus on.click={game.start()}>"Take off"</button>
+      if game.last_finished is not none {
+        <button class="plain last-album" on.click={game.reopen_album()}>"Last album"</button>
+      }
     } else {
       <Film/>
       <p class="total" role="status">"★ {game.round.stars()} of {game.plan.possible_stars()}"</p>
