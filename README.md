@@ -79,7 +79,8 @@ wherever one scrolls, it says that there's more.
 
 **Proved,** of every handler and task on the page: only the game's loop moves a round on. It saves a
 score only once it has found a round to be over, and only a total that a round gave it. That this
-is the round that was just flown, and that a worse score never replaces a better, is only tested.
+is the round that was just flown, and that a worse score never replaces a better, is only tested. No
+note is sent to the speaker while Sound is off.
 Stet's claims about pages are experimental.
 
 **Only tested:**
@@ -103,9 +104,10 @@ Stet's claims about pages are experimental.
 - That she stands out from the sky and from the water in each outing's light. test/colors.py reads the
   pixels of one viewfinder.
 - That a reopened album has the pictures that were taken, with its own outing's light and buttons.
+- That the beeps and the shutter's sound come on time. The tests listen in the speaker's place.
 - The seconds that a finger counts down, and the controls, pausing, saving and layout.
 
-**Not checked:** no test looks at any other colors, or listens to the sounds.
+**Not checked:** no test looks at any other colors, or hears what the browser makes of a note.
 
 **Simplified:**
 

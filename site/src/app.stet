@@ -8,12 +8,16 @@ import ./game
 import ./rules/round { Round }
 import ./rules/tourists { Tourist }
 import ./saved
+import ./sound
+import ./speaker { Speaker, WebAudio }
 import ./views/album { Album }
 import ./views/bar { Bar }
 import ./views/paused { Paused }
 import ./views/stage { Stage }
 import ./views/viewfinder { Viewfinder }
 import ./views/welcome { Welcome }
+
+with Speaker = WebAudio {}
 
 // Whatever handler or task does it, a score is saved only once a round has been found to be over,
 // and is a round's total. That it's the round that was just flown is left to the tests.
@@ -23,6 +27,9 @@ claim before saved.record(_, stars) {
 
 // Only the game's loop moves a round on.
 claim never uses Round.advance except [game.fly]
+
+// Every sound goes by way of the one function that minds the Sound button.
+claim never uses Speaker.play except [sound.tone]
 
 fn press(event: KeyEvent) {
   if controls.is_browser_shortcut(event) { return }

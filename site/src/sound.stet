@@ -1,18 +1,13 @@
 // The game's sounds, which are made as they're needed.
-import browser
-
 import ./saved
+import ./speaker { Note, Speaker }
 
 // These rise through a major chord, one note for each star.
 const star_notes = [784.0, 988.0, 1175.0]
 
-var audio: AudioContext? = none
-
 // A browser allows sound only after a click or a key press, so call this from one.
 pub fn wake_up() {
-  if saved.has_sound and @audio is none and window.supports("AudioContext") {
-    @audio = AudioContext()
-  }
+  if saved.has_sound { Speaker.wake_up() }
 }
 
 pub fn toggle() {
@@ -42,18 +37,9 @@ fn tone(
   seconds: F64 = 0.1,
   loudness: F64 = 0.14,
 ) {
-  context = @audio else return
+  claim before Speaker.play(_) { saved.has_sound }
+
   if not saved.has_sound { return }
 
-  start = context.current_time + delay
-  voice = OscillatorNode(context, type: :triangle)
-  voice.frequency.set_value_at_time(pitch, start)
-  voice.frequency.exponential_ramp_to_value_at_time(ends_at else pitch, start + seconds)
-  volume = GainNode(context)
-  volume.gain.set_value_at_time(loudness, start)
-  volume.gain.exponential_ramp_to_value_at_time(0.001, start + seconds)
-  voice.connect(volume)
-  volume.connect(context.destination)
-  voice.start(start)
-  voice.stop(start + seconds)
+  Speaker.play(Note { pitch, ends_at: ends_at else pitch, delay, seconds, loudness })
 }
