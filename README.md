@@ -93,7 +93,8 @@ Stet's claims about pages are experimental.
 - That a side loops her back to level flight, and that a player who steers her down does skim. That
   from level flight at 1 m or higher she never skims while the pointer rests beyond a side, at 2.5 m
   or higher.
-- That every outing can be flown perfectly, and that every dot in a guide's patch gives three stars.
+- That every outing can be flown perfectly, and that every dot in a guide's patch gives three stars, to
+  both tourists if it's shared.
 - That the page gives the rules the right things: the outing's plan, the player's steering, the time
   between frames, and the outing to save a score under.
 - That the page draws what was judged. Her outline and its mirror image run through the points that

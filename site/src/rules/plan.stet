@@ -39,3 +39,14 @@ pub fn Plan.first_to_click_after(self, tick: Int) -> List<Tourist> {
   soonest = @first_click_after(tick) else return []
   @clicks.filter(click => click.tick == soonest).map(click => click.tourist)
 }
+
+// Each group of tourists who ever click together, listed as `first_to_click_after` lists them.
+pub fn Plan.companies(self) -> List<List<Tourist>> {
+  var found = List<List<Tourist>>()
+  for click in @clicks {
+    company = @first_to_click_after(click.tick - 1)
+    if company.size > 1 and not found.has(company) { found.push(company) }
+  }
+
+  found
+}

@@ -28,6 +28,12 @@ pub fn sweet_spots(plan: Plan, tourist: Tourist) -> List<Point> {
   )
 }
 
+// The places that serve all of these tourists at once.
+pub fn shared_spots(plan: Plan, tourists: [Tourist]) -> List<Point> {
+  theirs = tourists.map(tourist => sweet_spots(plan, tourist))
+  theirs[0].filter(spot => theirs[1..].all(spots => spots.has(spot)))
+}
+
 fn is_only_reflected(camera: Camera, props: [Prop], point: Point) -> Bool {
   direct_hindrance(camera, props, point) is not none
     and reflected_hindrance(camera, props, false, point) is none

@@ -1,27 +1,35 @@
 path, circle { fill: none; stroke-linecap: round; stroke-linejoin: round }
 
-.spots { opacity: 0; transition: opacity 0.3s }
-.spots.afterward { opacity: 0.25 }
-.spots.next { opacity: 1 }
+.spots, .names { opacity: 0; transition: opacity 0.3s }
+.afterward, .spots.faded { opacity: 0.25 }
+.next { opacity: 1 }
 
 /* While she warms up, each patch lights as she finds it. */
-.spots.on-show { opacity: 0.16 }
-.spots.found { opacity: 0.9 }
-.on-show:not(.found) text { opacity: 0 }
+.spots.on_show { opacity: 0.16 }
+.found { opacity: 0.9 }
 
 .halo { stroke: white; stroke-width: 19; stroke-opacity: 0.55 }
 .patch { stroke: var(--own); stroke-width: 14; stroke-opacity: 0.55 }
 .glitter { stroke: white; stroke-width: 2.6; stroke-opacity: 0.9 }
+.shared .halo { stroke: var(--ink); stroke-opacity: 0.85 }
+.shared .patch { stroke: var(--gold); stroke-opacity: 1 }
+
+tspan { fill: color-mix(in oklab, var(--own), black 30%) }
 
 text {
-  fill: color-mix(in oklab, var(--own), black 30%);
+  fill: var(--ink);
   stroke: white;
-  stroke-width: 4;
+  stroke-width: 5;
   stroke-linejoin: round;
   paint-order: stroke;
-  font-size: 17px;
+  font-size: 20px;
   font-weight: 700;
   text-anchor: middle;
+}
+
+/* A small stage needs larger names. */
+@media (width < 60rem) {
+  text { font-size: 28px; stroke-width: 7 }
 }
 
 .direct { stroke: #c81e1e; stroke-width: 2; stroke-dasharray: 1 7; stroke-opacity: 0.85 }

@@ -2,25 +2,43 @@
 import ../art/projection { coordinates, line_through }
 import ../game
 import ../rules/photo { Photo, most_stars }
+import ../rules/plan { Plan }
 import ../rules/sight { bounce, direct_hindrance, reflected_hindrance }
 import ../rules/space { Point }
-import ../rules/sweet_spots { sweet_spots }
+import ../rules/sweet_spots { shared_spots }
 import ../rules/tourists { Tourist }
 import ./spectator { spectator }
 
 // The ring starts to close on her this many seconds before a click.
 const ring_seconds = 2.0
 
+// The places that serve one tourist, or all of those who click together.
+data Patch { tourists: List<Tourist>, path: Text, top: Point? }
+
+// A shared patch comes after those that it's a part of, so it's drawn over them.
+fn patches_of(plan: Plan) -> List<Patch> {
+  (Tourist.all.map(tourist => List.filled(1, tourist)) + plan.companies()).map(tourists => {
+    spots = shared_spots(plan, tourists)
+    Patch { tourists, path: dots(spots), top: label_place(spots) }
+  })
+}
+
 pub view Guides() {
+  live patches = patches_of(game.plan)
+  live emphases = @patches.map(patch => emphasis_of(patch.tourists))
+
+  for i, patch in @patches key i { <SweetSpots patch={patch} emphasis={@emphases[i]}/> }
   for tourist in Tourist.all {
     <g class="guide {tourist.name}">
-      <SweetSpots tourist={tourist}/>
       if game.next_up.has(tourist) or game.phase == :warming_up {
         <SightLines photo={game.round.viewfinder(tourist)}/>
       }
       if game.next_up.has(tourist) { <ClosingRing tourist={tourist}/> }
     </g>
   }
+
+  // The names come last, so that no patch covers another's.
+  for i, patch in @patches key i { <Names patch={patch} emphasis={@emphases[i]}/> }
 }
 
 // A line of no length with round ends is a dot, and wide dots run together into a patch.
@@ -35,26 +53,41 @@ fn label_place(spots: [Point]) -> Point? {
   row[row.size / 2]
 }
 
-view SweetSpots(tourist: Tourist) {
-  live spots = sweet_spots(game.plan, tourist)
-  live path = dots(@spots)
+type Emphasis = unlit | on_show | found | next | faded | afterward
 
-  <g
-    class="spots"
-    class.next={game.next_up.has(tourist)}
-    class.afterward={game.up_afterward.has(tourist)}
-    class.on-show={game.phase == :warming_up}
-    class.found={game.phase == :warming_up and game.round.viewfinder(tourist).stars() == most_stars}
-  >
-    <path class="halo" d={@path}/>
-    <path class="patch" d={@path}/>
-    <path class="glitter" d={@path}/>
-    if label_place(@spots) is some(top) {
-      <text transform="translate({coordinates(spectator.project(top))})" y="18">
-        {tourist.title}
-      </text>
-    }
+fn emphasis_of(tourists: [Tourist]) -> Emphasis {
+  if game.phase == :warming_up {
+    [tourist] = tourists else return :unlit
+    return if game.round.viewfinder(tourist).stars() == most_stars { :found } else { :on_show }
+  }
+
+  if tourists == game.next_up { return :next }
+  if tourists.all(tourist => game.next_up.has(tourist)) { return :faded }
+  if tourists == game.up_afterward { :afterward } else { :unlit }
+}
+
+view SweetSpots(patch: Patch, emphasis: Emphasis) {
+  <g class="spots {patch.tourists[0].name} {emphasis.name}" class.shared={patch.tourists.size > 1}>
+    <path class="halo" d={patch.path}/>
+    <path class="patch" d={patch.path}/>
+    <path class="glitter" d={patch.path}/>
   </g>
+}
+
+view Names(patch: Patch, emphasis: Emphasis) {
+  top = patch.top else return
+
+  // Two names would hide a small patch, so they go above it.
+  <text
+    class="names {emphasis.name}"
+    transform="translate({coordinates(spectator.project(top))})"
+    y={if patch.tourists.size > 1 { "-0.8em" } else { "0.9em" }}
+  >
+    for i, tourist in patch.tourists key i {
+      if i > 0 { " and " }
+      <tspan class={tourist.name}>{tourist.title}</tspan>
+    }
+  </text>
 }
 
 // These are the ways by which the light from her middle is reaching a camera.
