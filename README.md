@@ -102,8 +102,8 @@ Stet's claims about pages are experimental.
   edge are where the rules have them, and only a prop covers her, never its post. Chromium is asked
   which shape is on top, round the outline of each kind of prop, at her middle in one album's
   pictures, and across her reflection in two that have her behind a post.
-- That she stands out from the sky and from the water in each outing's light. test/colors.py reads the
-  pixels of one viewfinder.
+- That she stands out from the sky and from the water in each outing's light. That the first screen's
+  patches do too, and a shared patch. test/colors.py reads the pixels of one viewfinder and the stage.
 - That a reopened album has the pictures that were taken, with its own outing's light and buttons.
 - That the beeps and the shutter's sound come on time. The tests listen in the speaker's place.
 - The seconds that a finger counts down, and the controls, pausing, saving and layout.

@@ -4,9 +4,10 @@ path, circle { fill: none; stroke-linecap: round; stroke-linejoin: round }
 .afterward, .spots.faded { opacity: 0.25 }
 .next { opacity: 1 }
 
-/* While she warms up, each patch lights as she finds it. */
-.spots.on_show { opacity: 0.16 }
-.found { opacity: 0.9 }
+/* While she warms up, every patch shows with its name, and brightens as she finds it. */
+.spots.on_show { opacity: 0.85 }
+.names.on_show, .found { opacity: 1 }
+.found .halo, .found .patch { stroke-opacity: 0.95 }
 
 .halo { stroke: white; stroke-width: 19; stroke-opacity: 0.55 }
 .patch { stroke: var(--own); stroke-width: 14; stroke-opacity: 0.55 }

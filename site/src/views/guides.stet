@@ -15,12 +15,15 @@ const ring_seconds = 2.0
 // The places that serve one tourist, or all of those who click together.
 data Patch { tourists: List<Tourist>, path: Text, top: Point? }
 
-// A shared patch comes after those that it's a part of, so it's drawn over them.
+// The highest is drawn first, so that the top of each, where its name goes, isn't under another.
 fn patches_of(plan: Plan) -> List<Patch> {
-  (Tourist.all.map(tourist => List.filled(1, tourist)) + plan.companies()).map(tourists => {
+  owners = Tourist.all.map(tourist => List.filled(1, tourist)) + plan.companies()
+  patches = owners.map(tourists => {
     spots = shared_spots(plan, tourists)
     Patch { tourists, path: dots(spots), top: label_place(spots) }
   })
+
+  patches.sorted_by(patch => -(patch.top?.y else 0.0))
 }
 
 pub view Guides() {

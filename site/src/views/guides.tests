@@ -55,7 +55,7 @@ test "when two click together, the place that serves both stands out, and the re
   )
   expect takes_in(dots_of(tab, ".kenji.faded"), for_kenji)
   expect festival_stars(:kenji, for_kenji) == 3 and festival_stars(:odile, for_kenji) == 0
-  expect tab.count(css(".names ~ .spots")) == 0
+  expect tab.count(css(".names ~ .spots, .shared.next ~ .spots.faded")) == 0
 
   // Marisol and then Odile click alone, and then Kenji is with Marisol.
   wait(3s)
@@ -64,6 +64,24 @@ test "when two click together, the place that serves both stands out, and the re
   expect tab.texts(css(".names.next")) == ["Marisol and Kenji"]
   expect dots_of(tab, ".shared.next")
     .all(spot => festival_stars(:marisol, spot) == 3 and festival_stars(:kenji, spot) == 3)
+}
+
+test "the first screen names each tourist's patch, and no name covers another" {
+  set_time_limit(120s)
+  tab = open_tab("/")
+  for outing in Outing.all {
+    tab.click(outing.title)
+    expect tab.texts(css(".names.on_show")).sorted() == ["Kenji", "Marisol", "Odile", "Pip"]
+    for (width, height) in [(1366, 768), (390, 800)] {
+      tab.resize(width, height)
+      names = tab.bounding_boxes(css(".names.on_show"))
+      expect names.all(name => names.count(other => other.overlaps(name)) == 1)
+      for tourist in Tourist.all {
+        name = tab.bounding_box(css(".names.on_show .{tourist.name}"))
+        expect name.overlaps(tab.bounding_box(css(".spots.on_show.{tourist.name}")))
+      }
+    }
+  }
 }
 
 test "the sweet spots are drawn where they are, and move with the outing" {
