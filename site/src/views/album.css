@@ -1,16 +1,17 @@
 .album {
   --star: #d98a00;
-  width: min(72rem, 100vw - 1.5rem);
+  --page: #f3e9d6;
+  width: min(76rem, 100vw - 1.5rem);
   max-width: none;
   max-height: calc(100dvh - 1.5rem);
   padding: 0;
   border: 0;
-  background: #f3e9d6;
+  background: var(--page);
   color: var(--ink);
 }
 
 .album[open] { display: flex; flex-direction: column; gap: 0 }
-header, footer { flex: none; margin: 0; padding: 1rem 1.75rem }
+header, footer { flex: none; margin: 0; padding: 0.6rem 1.75rem }
 header { display: flex; align-items: center; justify-content: space-between; flex-wrap: wrap; gap: 0.4rem 1rem }
 footer { position: static; justify-content: end; border-top: 1px solid #1d224020; background: none }
 h2 { font-size: 2rem; line-height: 1.1 }
@@ -26,14 +27,43 @@ h2 { font-size: 2rem; line-height: 1.1 }
   rotate: -3deg;
 }
 
-.prints {
-  display: grid;
-  grid-template-columns: repeat(var(--columns), minmax(0, 11rem));
+.sheet { --more-height: 1.5rem; margin: 0; overflow-y: auto; scroll-padding-bottom: var(--more-height) }
+
+/* This sticks to the bottom while there's more below. Its own place, after the last row, is covered. */
+.more {
+  position: sticky;
+  bottom: 0;
+  display: flex;
+  align-items: center;
   justify-content: center;
-  gap: 1.1rem 1.4rem;
+  gap: 0.4em;
+  height: var(--more-height);
   margin: 0;
-  padding: 0.75rem 1.75rem 1.25rem;
-  overflow-y: auto;
+  background: var(--ink);
+  color: var(--paper);
+  font-size: 0.9rem;
+  font-weight: 700;
+}
+
+.sheet::after {
+  content: "";
+  position: relative;
+  display: block;
+  height: calc(var(--more-height) + 1px);
+  margin-top: calc(-1px - var(--more-height));
+  background: var(--page);
+}
+
+.prints {
+  /* The rows share what the header and the footer leave, and each has room for a long caption. */
+  --row-height: calc((100dvh - 13rem) / var(--rows));
+  --print-width: max(7.5rem, (var(--row-height) - 5.6rem) / 1.5);
+  display: grid;
+  grid-template-columns: repeat(var(--columns), minmax(0, 11.5rem));
+  justify-content: center;
+  gap: 0.7rem 1rem;
+  margin: 0;
+  padding: 0.6rem 1.75rem 0.2rem;
   list-style: none;
 }
 
@@ -43,7 +73,8 @@ li { margin: 0; animation: develop 0.5s calc(var(--order) * 90ms) backwards }
 
 .print {
   display: block;
-  width: 100%;
+  width: min(100%, var(--print-width));
+  margin-inline: auto;
   padding: 7px 7px 2px;
   border-radius: 2px;
   background: white;
@@ -59,7 +90,7 @@ li:nth-child(3n) .print { rotate: 1.8deg }
 .best { box-shadow: 0 0 0 3px var(--gold), 0 3px 12px #b8770088 }
 .credit { display: flex; justify-content: space-between; padding-block: 2px; font-size: 0.9rem }
 .credit b { color: color-mix(in oklab, var(--own), black 30%) }
-.caption { display: grid; margin: 0.6rem 0 0; line-height: 1.3 }
+.caption { display: grid; margin: 0.6rem 0 0; line-height: 1.3; text-align: center }
 .caption b { font: italic 700 1rem var(--font-heading) }
 .caption small { color: #5a5468; font-size: 0.78rem }
 
@@ -67,4 +98,13 @@ li:nth-child(3n) .print { rotate: 1.8deg }
   header, footer, .prints { padding-inline: 1rem }
   h2, .score { font-size: 1.4rem }
   .prints { grid-template-columns: repeat(auto-fill, minmax(8rem, 1fr)) }
+}
+
+@media (width < 52rem) and (aspect-ratio < 1.1) {
+  .print { width: 100% }
+}
+
+@media (height < 30rem) {
+  header, footer { padding-block: 0.3rem }
+  h2, .score { font-size: 1.4rem }
 }

@@ -1,4 +1,5 @@
 // The album that ends a round, with the pictures in the order that they were taken.
+import icons { Icon }
 import widgets/dialog
 
 import ../art/picture { Picture }
@@ -14,6 +15,7 @@ pub view Album(finished: Finished) {
   var opened: Size? = none
   live photos = finished.round.album
   live perfect = @photos.count(photo => photo.stars() == most_stars)
+  live rows = if @photos.size <= 6 { 1 } else { 2 }
 
   // A stray click from a player who's still steering mustn't close it.
   <dialog.AlertDialog
@@ -30,11 +32,14 @@ pub view Album(finished: Finished) {
       if finished.beat_best { <p class="record">"Your best yet"</p> }
       <p class="score">"★ {finished.round.stars()} of {finished.round.plan.possible_stars()}"</p>
     </header>
-    <ol class="prints" style.--columns={if @photos.size <= 6 { 6 } else { @photos.size / 2 }}>
-      for i, photo in @photos key i {
-        <li style.--order={i}><Print photo={photo} number={i + 1} on.open={@opened = i}/></li>
-      }
-    </ol>
+    <div class="sheet">
+      <ol class="prints" style.--rows={@rows} style.--columns={@photos.size.ceil_div(@rows)}>
+        for i, photo in @photos key i {
+          <li style.--order={i}><Print photo={photo} number={i + 1} on.open={@opened = i}/></li>
+        }
+      </ol>
+      <p class="more" aria-hidden="true">"Scroll down for more" <Icon name={icons.arrow_down}/></p>
+    </div>
     <Choices outing={finished.outing}/>
   </dialog.AlertDialog>
   if @opened is some(opened) {

@@ -138,3 +138,40 @@ test "a reopened album's buttons are its own outing's" {
   wait(6s)
   expect tab.count(css(".film .stars")) == 1 and tab.count(css(".game.at-dawn")) == 1
 }
+
+// Whether the words are on top at the foot of the pictures, and not covered.
+fn says_there_is_more(tab: BrowserTab) -> Bool {
+  sheet = tab.bounding_box(css(".sheet"))
+  tab.point_at(css(".sheet"), sheet.width / 2.0, sheet.height - 10.0)
+  tab.count(css(".more:hover")) == 1
+}
+
+fn has_more_below(tab: BrowserTab) -> Bool {
+  sheet = tab.bounding_box(css(".sheet"))
+  tab.bounding_boxes(css(".print, .caption"))
+    .any(box => box.y + box.height > sheet.y + sheet.height)
+}
+
+test "at 1366 by 768 every album shows whole, and wherever one scrolls it says so" {
+  set_time_limit(180s)
+  outing = each(Outing.all)
+  tab = finished(outing: outing.title)
+  tab.resize(1366, 768)
+  (sheet, prints) = (tab.bounding_box(css(".sheet")), tab.bounding_boxes(css(".print")))
+  expect prints.size == outing.plan().clicks.size and prints.all(print => print.y >= sheet.y)
+  expect sheet.y >= 0.0 and sheet.y + sheet.height <= 768.0
+  expect not has_more_below(tab) and not says_there_is_more(tab)
+  expect not tab.overflows_horizontally(css(".sheet, .credit, .caption"))
+
+  // There's room for each row's captions to take another line.
+  expect tab.bounding_box(css(".album")).height <= 768.0 - 24.0 - 2.0 * 17.0
+
+  for (width, height) in [(844, 390), (390, 800), (1024, 600)] {
+    tab.resize(width, height)
+    if outing == :dusk { expect has_more_below(tab) }
+    if has_more_below(tab) { expect says_there_is_more(tab) }
+    tab.scroll_by(css(".sheet"), 0.0, 3000.0)
+    expect not has_more_below(tab) and not says_there_is_more(tab)
+    tab.scroll_by(css(".sheet"), 0.0, -3000.0)
+  }
+}
