@@ -36,7 +36,8 @@ plays.
 | ☆☆☆ | None of her is in the water. |
 
 Flying lower than half a meter over the puddle ripples it for everyone, until two and a half seconds
-after she climbs away. She only skims if you steer her down: any other dive ends above that height.
+after she climbs away. She only skims if you steer her down. She pulls out of any other dive, such as
+when you turn her back while she's high and let go halfway round.
 
 A side of the square turns her back in a loop, upward unless she's too high or already diving, and
 leaves her flying level. Steering away from it, straight up, or down by 30 degrees or more takes her
@@ -80,8 +81,7 @@ wherever one scrolls, it says that there's more.
 **Proved,** of every handler and task on the page: only the game's loop moves a round on. It saves a
 score only once it has found a round to be over, and only a total that a round gave it. That this
 is the round that was just flown, and that a worse score never replaces a better, is only tested. No
-note is sent to the speaker while Sound is off.
-Stet's claims about pages are experimental.
+note is sent to the speaker while Sound is off. Stet's claims about pages are experimental.
 
 **Only tested:**
 
@@ -115,8 +115,8 @@ Stet's claims about pages are experimental.
 - "All of her" means her middle, and points all round her outline that are at most 3 cm apart. That's
   a pixel or two of a picture.
 - She flies in one upright plane, and props are flat. Their posts and strings aren't obstructions, so
-  pictures and viewfinders draw them, and their rings on the water, behind her and her reflection. Nor
-  are the tourists, who are outside each other's frames.
+  pictures and viewfinders draw them, and their rings on the water, behind her and her reflection. The
+  tourists aren't obstructions either, and are outside each other's frames.
 - A camera aims by sliding its frame and not by tilting, as an architect's does.
 
 **A limit:** the very rim of a patch isn't safe. Its dots are, but it's painted 8 cm beyond them, so
@@ -126,7 +126,7 @@ with her middle on the paint, up to about 2% of pictures aren't perfect.
 
 In site/src, rules/ has the geometry, the flight and the scoring, with no vars or views. art/ draws the
 square through any camera, and views/ has the stage, the viewfinders and the album. game.stet has the
-state and the loop.
+state and the loop, and speaker.stet the port that sounds go through.
 
 Of Stet's own parts it uses the look, icons, dialog, tooltips and zoomable. It leaves shortcuts, since
 steering needs keys that are held; tabs, since choosing an outing changes the whole scene and not a
