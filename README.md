@@ -49,6 +49,37 @@ alone, and it changes no score. Only finishing another round replaces it. The br
 best score for each outing, but a reload loses the album. At 1366 by 768 every album shows whole, and
 wherever one scrolls, it says that there's more.
 
+### The ghost
+
+With the guides on, the stage shows a ghost of her for the last two seconds before each click, with a
+faint path to it. It's where she'll be at the click, facing as she will, if the steering stays as it
+is, and it follows new steering at once. A pause drops the pointer, so the ghost does too. It shows the
+stars that the picture would earn, by name for a pair, and turns gold when all are three. It says
+"Ripples" if the water will be rippled, even by a skim that's still to come. It's never in a viewfinder
+or a picture. The guides also draw a line over the puddle, below which she skims.
+
+### Early or late
+
+A picture with fewer than three stars says "She was 0.2 s early." or "She was 0.2 s late." if that
+tourist would have had three stars within a second of the click, in the flight as it was really flown.
+The nearest such tick counts, or the earlier on a tie, and the time is rounded up to a tenth. The
+closer look gives this beside the explanation, and the album in its place, with the guides on or off.
+
+### Practice
+
+Every closer look offers "Practice this shot". That returns to the album's outing three seconds before
+the click, with her and the water as they were, and everything holds still until you choose "Go". Keys
+and the pointer then behave as at a take-off. Only that click comes, or both of a pair, and the bar says
+"Practice" in place of the total. A second and a half after the click, each new picture is shown beside
+its original. "Try again" returns to the held start, and "Back to the album" or Escape to the album.
+
+In a practice's pause, "Start over" returns to the held start, and "Back to the square" leaves. You can
+pause before "Go" too, and she's still held afterward. Leaving the window needn't pause her then, and
+doesn't. A practice changes no album, no best score and no "Your best yet", nor which outing is chosen.
+
+The buttons of a closer look and of a practice show without scrolling at 844 by 390, 390 by 800 and
+1366 by 768.
+
 ## The rules that it keeps
 
 **Proved,** of the code in site/src/rules:
