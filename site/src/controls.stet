@@ -1,6 +1,6 @@
 // Which way the player wants to fly: along the keys that are held, or else toward the pointer.
-import ./rules/heading { Heading }
 import ./rules/space { Point }
+import ./rules/steering { Steering }
 
 // These are physical keys, so W, A, S and D are in the same place on any keyboard.
 table push_of(code: Str) -> Point? {
@@ -15,11 +15,11 @@ var held_keys = Set<Text>()
 var pointer: Point? = none
 pub var has_steered = false
 
-pub fn wish(from: Point) -> Heading? {
+pub fn steering() -> Steering {
+  if @held_keys.is_empty() and @pointer is some(target) { return :toward(target) }
   var push = Point {}
   for code in @held_keys { push = push + (push_of(code) else Point {}) }
-  if @held_keys.is_empty() and @pointer is some(target) { push = target - from }
-  Heading.along(push.x, push.y)
+  :push(push)
 }
 
 pub fn is_browser_shortcut(event: KeyEvent) -> Bool { event.ctrl or event.meta or event.alt }

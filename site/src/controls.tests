@@ -1,7 +1,7 @@
 import test_tabs { BrowserTab, css, open_blank_tab, open_tab, role, wait }
 
 import ./helpers { finished, swallow_at, take_off }
-import ./rules/heading { rightward }
+import ./rules/heading { Heading, rightward }
 import ./rules/swallow { Swallow }
 
 with test_tabs

@@ -85,7 +85,12 @@ fn finish() {
 
 fn tick() {
   is_touring = @phase == :warming_up and not controls.has_steered
-  wish = if is_touring { tour.wish(@round) } else { controls.wish(@round.swallow.position()) }
+  wish = if is_touring {
+    tour.wish(@round)
+  } else {
+    controls.steering().wish(@round.swallow.position())
+  }
+
   (pictures_before, was_rippled) = (@round.album.size, @round.is_rippled())
   @round.advance(wish)
   @wake.follow(@round.swallow, @round.tick)

@@ -1,13 +1,10 @@
 // One round of the game: the swallow flies, the water ripples and calms, and the album fills.
 import ./heading { Heading, rightward }
+import ./instant { Instant, ripple_ticks }
 import ./photo { Photo }
 import ./plan { Plan }
 import ./swallow { Swallow, ticks_a_second }
 import ./tourists { Tourist }
-
-// How long the water takes to calm after a skim.
-pub const ripple_ticks = 5 * ticks_a_second / 2
-claim F64(ripple_ticks) / F64(ticks_a_second) == 2.5
 
 // The round goes on this long after the last click, so that the last picture can be seen.
 const closing_ticks = 3 * ticks_a_second / 2
@@ -36,6 +33,10 @@ pub fn Round.new(plan: Plan) -> Round {
   Round { plan, tick: 0, swallow: Swallow(-5.0, 2.0, rightward), ticks_until_calm: 0, album: [] }
 }
 
+pub fn Round.instant(self) -> Instant {
+  Instant { swallow: @swallow, ticks_until_calm: @ticks_until_calm }
+}
+
 pub fn Round.is_rippled(self) -> Bool {
   claim result == (@ticks_until_calm != 0)
 
@@ -62,7 +63,7 @@ pub fn Round.viewfinder(self, tourist: Tourist) -> Photo {
   claim identical(result.bird, @swallow.pose())
   claim identical(result.props, @plan.props) and result.is_rippled == @is_rippled()
 
-  @plan.photo(tourist, @swallow.pose(), @is_rippled())
+  @instant().photo(@plan, tourist)
 }
 
 // Lets one tick pass.
@@ -92,12 +93,9 @@ pub fn Round.advance(edit self, wish: Heading?) {
   claim @ticks_until_calm
     == if @swallow.is_skimming() { ripple_ticks } else { max(old @ticks_until_calm - 1, 0) }
 
-  @swallow.fly(wish)
-  @ticks_until_calm = if @swallow.is_skimming() {
-    ripple_ticks
-  } else {
-    max(@ticks_until_calm - 1, 0)
-  }
+  next = @instant().next(wish)
+  @swallow = next.swallow
+  @ticks_until_calm = next.ticks_until_calm
 
   now = @tick + 1
   taken = @plan.clicks.filter(click => click.tick == now).map(click => @viewfinder(click.tourist))
