@@ -7,6 +7,7 @@ with test_tabs
 test "the first screen says what to do, and Enter takes off" {
   tab = open_tab("/")
   expect tab.texts(css("h1")) == ["Only in the Reflection"]
+  expect tab.has_text(css(".welcome"), "Her ghost shows where she'll be")
   tab.click("Sound")
   tab.click("After the rain")
   expect tab.has_text(css(".advice"), "Odile and Kenji have zoomed in")

@@ -8,6 +8,7 @@ import ./rules/pace { Pace }
 import ./rules/photo { Photo }
 import ./rules/round { Round }
 import ./rules/space { Point }
+import ./rules/tourists { Tourist }
 
 // Where a drawing has been put. Its transform begins "translate(X Y)".
 pub fn place_of(tab: BrowserTab, selector: Str) -> Pixel {
@@ -17,11 +18,23 @@ pub fn place_of(tab: BrowserTab, selector: Str) -> Pixel {
   Pixel { x, y }
 }
 
-// Where the stage shows the swallow, in meters. It has 85 units to the meter, with y = 3.7 at 250.
-pub fn swallow_at(tab: BrowserTab) -> Point {
-  place = place_of(tab, ".action > .bird")
+// Where the stage shows a drawing, in meters. It has 85 units to the meter, with y = 3.7 at 250.
+pub fn on_stage(tab: BrowserTab, selector: Str) -> Point {
+  place = place_of(tab, selector)
   Point { x: (place.x - 600.0) / 85.0, y: 3.7 - (place.y - 250.0) / 85.0 }
 }
+
+pub fn swallow_at(tab: BrowserTab) -> Point { on_stage(tab, ".action > .bird") }
+
+// Where a picture that this tourist took in an outing has her, in meters.
+pub fn pictured_at(tab: BrowserTab, picture: Str, outing: Outing, tourist: Tourist) -> Point {
+  tourist.camera(outing.plan().framing(tourist)).point_at(place_of(tab, "{picture} .bird"), 0.0)
+}
+
+// Which way a drawing of her faces, in degrees counterclockwise from the right.
+pub fn facing(tab: BrowserTab, selector: Str) -> F64 { -numbers_in(transforms(tab, [selector]))[4] }
+
+pub fn is_within_3_cm(place: Point, x: F64, y: F64) -> Bool { (place - Point { x, y }).length() <= 0.03 }
 
 // Opens the page and starts an outing. She sets off to the right from (-5, 2), at 3.1 m a second.
 pub fn take_off(outing: Str = "First light", frame_rate: Int = 20) -> BrowserTab {

@@ -7,6 +7,7 @@ import ../rules/sight { bounce, direct_hindrance, reflected_hindrance }
 import ../rules/space { Point }
 import ../rules/sweet_spots { shared_spots }
 import ../rules/tourists { Tourist }
+import ./ghost { Ghost }
 import ./spectator { spectator }
 
 // The ring starts to close on her this many seconds before a click.
@@ -42,6 +43,7 @@ pub view Guides() {
 
   // The names come last, so that no patch covers another's.
   for i, patch in @patches key i { <Names patch={patch} emphasis={@emphases[i]}/> }
+  <Ghost/>
 }
 
 // A line of no length with round ends is a dot, and wide dots run together into a patch.

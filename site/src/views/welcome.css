@@ -38,6 +38,7 @@ p { margin: 0; color: inherit; font-size: 1em; line-height: 1.35 }
 @media (height < 30rem) and (aspect-ratio >= 1.1) {
   .welcome { gap: 4em; align-items: start; padding: 0.4em 0.5em; font-size: 11px }
   h1 { font-size: 1.9em }
+  p { line-height: 1.15 }
 }
 
 /* A small phone leaves out the outing's name, which its button gives too. */
@@ -45,4 +46,5 @@ p { margin: 0; color: inherit; font-size: 1em; line-height: 1.35 }
   .welcome { gap: 0.2em; padding-top: 0.4em; font-size: 11px }
   h1 { font-size: 1.9em }
   h2 { display: none }
+  p { line-height: 1.2 }
 }

@@ -11,14 +11,17 @@ pub view Welcome() {
         <b>"in the water and not in the sky."</b>
         " Don't skim the puddle!"
       </p>
+      <p>"Steer with the pointer, a finger or the arrow keys."</p>
     </hgroup>
     <section>
       <h2>{game.outing.title}</h2>
       <p class="advice">{game.outing.advice}</p>
-      <p>
-        "Steer with the pointer, a finger or the arrow keys."
-        if saved.shows_guides { " Be inside a tourist's patch when they click." }
-      </p>
+      if saved.shows_guides {
+        <p>
+          "Be inside a tourist's patch when they click. "
+          "Her ghost shows where she'll be then, if you keep steering as you are."
+        </p>
+      }
     </section>
   </header>
 }
