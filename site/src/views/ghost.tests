@@ -65,7 +65,7 @@ fn album(tab: BrowserTab) -> List<Text> {
   )
 }
 
-test "with the guides off there's never a ghost, and the album is the same" {
+test "with the guides off there's never a ghost or a line for skimming, and the album is the same" {
   set_time_limit(120s)
   tab = finished()
   guided = album(tab)
@@ -73,7 +73,7 @@ test "with the guides off there's never a ghost, and the album is the same" {
   tab.click("Guides")
   for _ in 0..31 {
     wait(1s)
-    expect not has_ghost(tab)
+    expect not has_ghost(tab) and tab.count(css(".skim-line")) == 0
   }
 
   expect album(tab) == guided and guided.size == 12

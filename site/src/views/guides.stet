@@ -3,8 +3,10 @@ import ../art/projection { coordinates, line_through }
 import ../game
 import ../rules/photo { Photo, most_stars }
 import ../rules/plan { Plan }
+import ../rules/puddle
 import ../rules/sight { bounce, direct_hindrance, reflected_hindrance }
 import ../rules/space { Point }
+import ../rules/swallow { reach, skim_height }
 import ../rules/sweet_spots { shared_spots }
 import ../rules/tourists { Tourist }
 import ./ghost { Ghost }
@@ -31,6 +33,7 @@ pub view Guides() {
   live patches = patches_of(game.plan)
   live emphases = @patches.map(patch => emphasis_of(patch.tourists))
 
+  <SkimLine/>
   for i, patch in @patches key i { <SweetSpots patch={patch} emphasis={@emphases[i]}/> }
   for tourist in Tourist.all {
     <g class="guide {tourist.name}">
@@ -93,6 +96,29 @@ view Names(patch: Patch, emphasis: Emphasis) {
       <tspan class={tourist.name}>{tourist.title}</tspan>
     }
   </text>
+}
+
+// The ends of the stretch where she's over the puddle, to the centimeter, at the height of a skim.
+fn skim_line() -> List<Point> {
+  across = List.filled_by((200.0 * reach).to_int_clamped(), i => Point {
+    x: F64(i) / 100.0 - reach,
+    y: skim_height,
+  })
+
+  wet = across.filter(point => puddle.is_below(point))
+  [wet[0], wet[wet.size - 1]]
+}
+
+view SkimLine() {
+  <g class="skim-line">
+    <path d={line_through(spectator, skim_line())}/>
+    <text
+      transform="translate({coordinates(spectator.project(Point { y: skim_height }))})"
+      y="1.1em"
+    >
+      "She skims below here"
+    </text>
+  </g>
 }
 
 // These are the ways by which the light from her middle is reaching a camera.

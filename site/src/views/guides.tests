@@ -2,8 +2,10 @@ import test_tabs { BrowserTab, css, open_tab, wait }
 
 import ../helpers { numbers_in, path_of, take_off }
 import ../rules/camera { Pixel }
+import ../rules/heading { rightward }
 import ../rules/outings { Outing }
 import ../rules/pose { Pose }
+import ../rules/swallow { Swallow }
 
 with test_tabs
 
@@ -116,11 +118,27 @@ test "a ring closes on her for the last two seconds" {
   expect 28.0 < radius < 38.0
 }
 
+fn skims_at(x: F64, y: F64) -> Bool { Swallow(x, y, rightward).is_skimming() }
+
+test "the line over the puddle is just where she starts to skim" {
+  tab = take_off()
+  [left, right] = numbers(tab, ".skim-line path")
+      .chunks(2)
+      .list()
+      .map(pair => spectator.point_at(Pixel { x: pair[0], y: pair[1] }, 0.0))
+    else panic("no line")
+  expect left.y.is_near(0.5, 0.001) and right.y == left.y
+  for step in -64..=64 {
+    x = F64(step) / 10.0
+    expect skims_at(x, left.y - 0.01) == (left.x <= x <= right.x) and not skims_at(x, left.y + 0.01)
+  }
+}
+
 test "the guides can be turned off, and stay off" {
   tab = open_tab("/")
   tab.click("Guides")
   tab.reload()
-  expect tab.count(css(".guide")) == 0
+  expect tab.count(css(".guide, .skim-line")) == 0
   tab.click("Guides")
-  expect tab.count(css(".guide")) == 4
+  expect tab.count(css(".guide")) == 4 and tab.count(css(".skim-line")) == 1
 }
