@@ -1,0 +1,29 @@
+// A flight as it was really flown, tick by tick.
+import ./instant { Instant }
+import ./round { Round }
+
+pub type Flight { first_tick: Int, instants: List<Instant> }
+
+// It begins with the round as it is now.
+pub fn Flight.new(round: Round) -> Flight {
+  claim identical(result.at(round.tick), some(round.instant()))
+
+  Flight { first_tick: round.tick, instants: [round.instant()] }
+}
+
+// This has to be called after each of the round's ticks.
+pub fn Flight.follow(edit self, round: Round) {
+  require round.tick == @first_tick + @instants.size
+
+  // The round's instant is kept under its own tick, and no other tick's changes.
+  claim identical(@at(round.tick), some(round.instant()))
+  claim every tick: Int { tick == round.tick or identical(@at(tick), (old self).at(tick)) }
+
+  @instants.push(round.instant())
+}
+
+// Returns none for a tick that wasn't flown.
+pub fn Flight.at(self, tick: Int) -> Instant? {
+  if tick < @first_tick { return none }
+  try @instants.get(tick - @first_tick)
+}
