@@ -1,10 +1,12 @@
 // The game's state, and the loop that keeps it moving.
 import ./controls
+import ./rules/flight { Flight }
 import ./rules/outings { Outing }
 import ./rules/pace { Pace }
 import ./rules/plan { Plan }
 import ./rules/round { Round }
 import ./rules/swallow { ticks_a_second }
+import ./rules/timing { Shot }
 import ./rules/tour
 import ./rules/wake { Wake }
 import ./saved
@@ -17,12 +19,15 @@ const ticks_of_warning = [ticks_a_second, ticks_a_second / 2]
 pub type Phase = warming_up | flying | paused | finished
 
 // A round that was flown to its end, and whether it did better than every earlier one.
-pub data Finished { outing: Outing, round: Round, beat_best: Bool }
+pub data Finished { outing: Outing, round: Round, shots: List<Shot>, beat_best: Bool }
 
 pub var phase = Phase.warming_up
 pub var outing = Outing.dawn
 pub var round = warm_up(Outing.dawn)
 pub var wake = Wake()
+
+// A warm-up has no end, so its flight isn't kept.
+var flight = Flight(@round)
 
 pub var last_finished: Finished? = none
 var is_looking_back = false
@@ -63,6 +68,7 @@ pub fn start() {
   sound.wake_up()
   controls.start_afresh()
   @round = Round(@plan)
+  @flight = Flight(@round)
   @wake = Wake()
   @phase = :flying
 }
@@ -78,7 +84,8 @@ pub fn resume() {
 
 fn finish() {
   beat_best = saved.best(@outing).map(best => @round.stars() > best) else false
-  @last_finished = Finished { outing: @outing, round: @round, beat_best }
+  shots = timing.shots(@round, @flight)
+  @last_finished = Finished { outing: @outing, round: @round, shots, beat_best }
   saved.record(@outing, @round.stars())
   @phase = :finished
 }
@@ -94,6 +101,7 @@ fn tick() {
   (pictures_before, was_rippled) = (@round.album.size, @round.is_rippled())
   @round.advance(wish)
   @wake.follow(@round.swallow, @round.tick)
+  if @phase == :flying { @flight.follow(@round) }
 
   if @round.is_rippled() and not was_rippled { sound.splash() }
   for photo in @round.album[pictures_before..] { sound.shutter(photo.stars()) }

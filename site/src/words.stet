@@ -1,6 +1,8 @@
 // What the page says about the photographs.
 import ./rules/photo { Photo }
 import ./rules/sight { Hindrance }
+import ./rules/swallow { ticks_a_second }
+import ./rules/timing { Miss }
 
 pub fn verdict(photo: Photo) -> Text {
   if photo.is_rippled { return "Ripples" }
@@ -32,6 +34,19 @@ fn why_missing(what: Str, why: Hindrance) -> Text {
     :dry_ground => "There was no water for {what}."
     :ripples => "She skimmed the puddle, and it hadn't calmed."
   }
+}
+
+pub fn early_or_late(miss: Miss) -> Text {
+  match miss {
+    :early(ticks) => "She was {seconds(ticks)} s early."
+    :late(ticks) => "She was {seconds(ticks)} s late."
+  }
+}
+
+// It's rounded up to a tenth, so that no miss is called nothing.
+fn seconds(ticks: Int) -> Text {
+  tenths = ticks.ceil_div(ticks_a_second / 10)
+  "{tenths / 10}.{tenths % 10}"
 }
 
 // What's written under the album's title.

@@ -29,3 +29,12 @@ test "each kind of picture is explained" {
 expect review(1, 6) == "1 of 6 has her only in the reflection."
 expect review(5, 6) == "5 of 6 have her only in the reflection."
 expect review(0, 6).starts_with("None") and review(6, 6).starts_with("Not one of them saw")
+
+expect early_or_late(:early(1)) == "She was 0.1 s early."
+  and early_or_late(:late(24)) == "She was 0.1 s late."
+
+expect early_or_late(:early(25)) == "She was 0.2 s early."
+  and early_or_late(:late(216)) == "She was 0.9 s late."
+
+expect early_or_late(:late(217)) == "She was 1.0 s late."
+  and early_or_late(:early(240)) == "She was 1.0 s early."

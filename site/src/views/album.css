@@ -93,6 +93,7 @@ li:nth-child(3n) .print { rotate: 1.8deg }
 .caption { display: grid; margin: 0.6rem 0 0; line-height: 1.3; text-align: center }
 .caption b { font: italic 700 1rem var(--font-heading) }
 .caption small { color: #5a5468; font-size: 0.78rem }
+.caption .miss { color: #9c3420; font-weight: 700 }
 
 @media (width < 52rem) {
   header, footer, .prints { padding-inline: 1rem }

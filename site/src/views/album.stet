@@ -6,16 +6,17 @@ import ../art/picture { Picture }
 import ../controls
 import ../game { Finished }
 import ../rules/outings { Outing }
-import ../rules/photo { Photo, most_stars }
+import ../rules/photo { most_stars }
+import ../rules/timing { Shot }
 import ../words
 import ./close_up { CloseUp }
 import ./stars { Stars }
 
 pub view Album(finished: Finished) {
   var opened: Size? = none
-  live photos = finished.round.album
-  live perfect = @photos.count(photo => photo.stars() == most_stars)
-  live rows = if @photos.size <= 6 { 1 } else { 2 }
+  live shots = finished.shots
+  live perfect = @shots.count(shot => shot.photo.stars() == most_stars)
+  live rows = if @shots.size <= 6 { 1 } else { 2 }
 
   // A stray click from a player who's still steering mustn't close it.
   <dialog.AlertDialog
@@ -27,15 +28,15 @@ pub view Album(finished: Finished) {
     <header>
       <hgroup>
         <h2>{finished.outing.title}</h2>
-        <p>"{words.review(@perfect, @photos.size)} Open one for a closer look."</p>
+        <p>"{words.review(@perfect, @shots.size)} Open one for a closer look."</p>
       </hgroup>
       if finished.beat_best { <p class="record">"Your best yet"</p> }
       <p class="score">"★ {finished.round.stars()} of {finished.round.plan.possible_stars()}"</p>
     </header>
     <div class="sheet">
-      <ol class="prints" style.--rows={@rows} style.--columns={@photos.size.ceil_div(@rows)}>
-        for i, photo in @photos key i {
-          <li style.--order={i}><Print photo={photo} number={i + 1} on.open={@opened = i}/></li>
+      <ol class="prints" style.--rows={@rows} style.--columns={@shots.size.ceil_div(@rows)}>
+        for i, shot in @shots key i {
+          <li style.--order={i}><Print shot={shot} number={i + 1} on.open={@opened = i}/></li>
         }
       </ol>
       <p class="more" aria-hidden="true">"Scroll down for more" <Icon name={icons.arrow_down}/></p>
@@ -43,11 +44,13 @@ pub view Album(finished: Finished) {
     <Choices outing={finished.outing}/>
   </dialog.AlertDialog>
   if @opened is some(opened) {
-    <CloseUp photos={@photos} first={opened} on.close={@opened = none}/>
+    <CloseUp shots={@shots} first={opened} on.close={@opened = none}/>
   }
 }
 
-view Print(photo: Photo, number: Int, on.open) {
+view Print(shot: Shot, number: Int, on.open) {
+  photo = shot.photo
+
   <button
     class="plain print {photo.tourist.name}"
     class.best={photo.stars() == most_stars}
@@ -57,7 +60,13 @@ view Print(photo: Photo, number: Int, on.open) {
     <Picture photo={photo}/>
     <span class="credit"><b>{photo.tourist.title}</b> <Stars count={photo.stars()}/></span>
   </button>
-  <p class="caption"><b>{words.verdict(photo)}</b> <small>{words.explanation(photo)}</small></p>
+  <p class="caption">
+    <b>{words.verdict(photo)}</b>
+    match shot.miss {
+      some(miss) => <small class="miss">{words.early_or_late(miss)}</small>
+      none => <small>{words.explanation(photo)}</small>
+    }
+  </p>
 }
 
 view Choices(outing: Outing) {

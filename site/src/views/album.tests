@@ -47,6 +47,31 @@ test "each print has its own framing, props and water, and her as she was" {
   for i, photo in photos { expect_shows(tab, ".prints li:nth-child({i + 1})", photo) }
 }
 
+// What each picture says about being early or late, in the album and then in its closer look.
+fn expect_misses(tab: BrowserTab, misses: [Text]) {
+  expect tab.count(css(".print")) == misses.size
+  for i, miss in misses {
+    expected: List<Text> = if miss == "" { [] } else { ["She was {miss}."] }
+    expect tab.texts(css(".prints li:nth-child({i + 1}) .miss")) == expected
+    tab.click("Open picture {i + 1}")
+    expect tab.texts(css(".close-up .miss")) == expected
+    tab.click("Back to the album")
+  }
+}
+
+test "a picture that just missed says how early or late she was, with the guides on or off" {
+  set_time_limit(120s)
+  tab = finished()
+  expect tab.texts(css(".print .stars")) == ["★★★", "★★☆", "☆☆☆", "☆☆☆", "★★☆", "☆☆☆"]
+  expect_misses(tab, ["", "", "1.0 s late", "", "0.1 s early", ""])
+
+  tab.click("Next: Balloons")
+  tab.click("Guides")
+  tab.click("Take off")
+  wait(32s)
+  expect_misses(tab, ["0.6 s late", "0.6 s early", "", "0.2 s early", "", "0.1 s late", "", ""])
+}
+
 test "flying again starts with an empty album" {
   tab = finished()
   tab.click("Fly again")

@@ -27,6 +27,7 @@
 h2 { margin: 0; font-size: 1.5rem; font-style: italic }
 h2 :global(.stars) { font-style: normal }
 p { margin: 0 }
+.miss { color: #9c3420; white-space: nowrap }
 .facts { color: #5a5468; font-size: 0.8rem }
 button { justify-self: end }
 

@@ -7,14 +7,15 @@ import ../controls
 import ../rules/camera { Pixel, photo_height, photo_width }
 import ../rules/photo { Photo }
 import ../rules/pose
+import ../rules/timing { Miss, Shot }
 import ../words
 import ./stars { Stars }
 
 const margin = 50.0
 
-pub view CloseUp(photos: [Photo], first: Size, on.close) {
+pub view CloseUp(shots: [Shot], first: Size, on.close) {
   var shown = first
-  live photo = photos[@shown]
+  live photo = shots[@shown].photo
 
   <dialog.Dialog
     class="close-up"
@@ -23,20 +24,23 @@ pub view CloseUp(photos: [Photo], first: Size, on.close) {
     on.keydown={controls.press_in_dialog(event)}
   >
     <div class="enlargement">
-      <Zoomable label="The pictures" index={@shown} count={photos.size} on.swipe={@shown = value}>
+      <Zoomable label="The pictures" index={@shown} count={shots.size} on.swipe={@shown = value}>
         <Picture photo={@photo}/>
       </Zoomable>
     </div>
     <div class="notes">
-      <Notes photo={@photo}/>
+      <Notes photo={@photo} miss={shots[@shown].miss}/>
       <button on.click={on.close()}>"Back to the album"</button>
     </div>
   </dialog.Dialog>
 }
 
-view Notes(photo: Photo) {
+view Notes(photo: Photo, miss: Miss?) {
   <h2>{words.verdict(photo)} " " <Stars count={photo.stars()}/></h2>
-  <p>{words.explanation(photo)}</p>
+  <p>
+    {words.explanation(photo)}
+    if miss is some(found) { " " <b class="miss">{words.early_or_late(found)}</b> }
+  </p>
   <WiderView photo={photo}/>
   <p class="facts">
     "The same instant, without the frame. "
