@@ -33,6 +33,15 @@ pub fn Round.new(plan: Plan) -> Round {
   Round { plan, tick: 0, swallow: Swallow(-5.0, 2.0, rightward), ticks_until_calm: 0, album: [] }
 }
 
+// A round that's taken up partway, before any of its clicks.
+pub fn Round.resumed(plan: Plan, tick: Int, from: Instant) -> Round {
+  require plan.clicks.all(click => click.tick > tick)
+  claim identical(result.plan, plan) and result.tick == tick and result.album.is_empty()
+  claim identical(result.instant(), from)
+
+  Round { plan, tick, swallow: from.swallow, ticks_until_calm: from.ticks_until_calm, album: [] }
+}
+
 pub fn Round.instant(self) -> Instant {
   Instant { swallow: @swallow, ticks_until_calm: @ticks_until_calm }
 }

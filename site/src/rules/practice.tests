@@ -1,0 +1,35 @@
+import random
+
+import ./heading { Heading }
+import ./outings { Outing }
+
+test "steered as its round was, a practice of any click gives the very same pictures" {
+  outing = each(Outing.all)
+  var rng = random.new(each(0..3) + 3 * Int(outing))
+  var round = Round(outing.plan()), flight = Flight(round), wake = Wake()
+
+  // These have an entry for each tick. Some of the wishes are dives, which ripple the water.
+  var wishes = List<Heading?>(), wakes: List<Wake> = [wake], wish: Heading? = none
+  while not round.is_over() {
+    if rng.below(150) == 0 {
+      wish = Heading.along(F64(rng.below(3) - 1), F64(rng.below(3) - 1))
+    }
+
+    round.advance(wish)
+    flight.follow(round)
+    wake.follow(round.swallow, round.tick)
+    wishes.push(wish)
+    wakes.push(wake)
+  }
+
+  clicks = round.plan.clicks
+  for click in clicks {
+    start = Start(round.plan, flight, click.tick)
+    expect start.wake == wakes[click.tick - 720]
+    var again = start.round
+    while not again.is_over() { again.advance(wishes[again.tick]) }
+    first = clicks.count(other => other.tick < click.tick)
+    expect again.album == round.album[first..clicks.count(other => other.tick <= click.tick)]
+    expect again.tick == click.tick + 360
+  }
+}
