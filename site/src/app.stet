@@ -44,7 +44,7 @@ fn press(event: KeyEvent) {
 
 view Page() {
   // Every picture shares one drawing of the sky, so the whole page takes an open album's light.
-  live lit_as = game.on_show?.outing else game.outing
+  live lit_as = game.on_show?.outing else game.staged
 
   <main
     class="game light at-{@lit_as.name}"

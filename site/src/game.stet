@@ -4,6 +4,7 @@ import ./rules/flight { Flight }
 import ./rules/outings { Outing }
 import ./rules/pace { Pace }
 import ./rules/plan { Plan }
+import ./rules/practice { Start }
 import ./rules/round { Round }
 import ./rules/swallow { ticks_a_second }
 import ./rules/timing { Shot }
@@ -19,7 +20,16 @@ const ticks_of_warning = [ticks_a_second, ticks_a_second / 2]
 pub type Phase = warming_up | flying | paused | finished
 
 // A round that was flown to its end, and whether it did better than every earlier one.
-pub data Finished { outing: Outing, round: Round, shots: List<Shot>, beat_best: Bool }
+pub data Finished {
+  outing: Outing,
+  round: Round,
+  flight: Flight,
+  shots: List<Shot>,
+  beat_best: Bool,
+}
+
+// Another go at one click of the last album, which took these pictures.
+pub data Practice { outing: Outing, start: Start, originals: List<Shot> }
 
 pub var phase = Phase.warming_up
 pub var outing = Outing.dawn
@@ -32,20 +42,34 @@ var flight = Flight(@round)
 pub var last_finished: Finished? = none
 var is_looking_back = false
 
-// The round whose album is open, either as it ends or later, from the square.
-pub live on_show = if @phase == :finished or @is_looking_back { @last_finished } else { none }
+// During a practice, the round and its phases are the practice's. Each try is held until "Go".
+pub var practice: Practice? = none
+pub var is_held = false
 
-pub live plan = @outing.plan()
+// The round whose album is open, either as it ends or later, from the square.
+pub live on_show = if (@phase == :finished and @practice is none) or @is_looking_back {
+  @last_finished
+} else {
+  none
+}
+
+// The outing that's on the stage, which in a practice needn't be the one that's chosen.
+pub live staged = @practice?.outing else @outing
+pub live plan = @staged.plan()
 pub live next_click = @round.plan.first_click_after(@round.tick)
 pub live next_up = @round.next_up()
-pub live up_afterward = @next_click.map(tick => @plan.first_to_click_after(tick)) else []
+pub live up_afterward = @next_click.map(tick => @round.plan.first_to_click_after(tick)) else []
 
-// The stage, the guides and the film are drawn from `plan`, and the pictures from the round's.
+// The stage and the guides are drawn from `plan`, and the pictures from the round's.
 tested claim @round.plan.props == @plan.props and @round.plan.zoomed_in == @plan.zoomed_in
-tested claim if @phase != :warming_up { @round.plan.clicks == @plan.clicks }
+tested claim if @phase != :warming_up and @practice is none { @round.plan.clicks == @plan.clicks }
+
+tested claim if @practice is some(practice) {
+  @round.plan.clicks == @plan.clicks.filter(click => click.tick == practice.originals[0].tick)
+}
 
 // The album is only shown once every click has its picture.
-tested claim if @phase == :finished { @round.album.size == @plan.clicks.size }
+tested claim if @phase == :finished { @round.album.size == @round.plan.clicks.size }
 
 tested claim if @on_show is some(shown) {
   shown.round.album.size == shown.outing.plan().clicks.size
@@ -60,6 +84,8 @@ pub fn choose(chosen: Outing) {
   @wake = Wake()
   @phase = :warming_up
   @is_looking_back = false
+  @practice = none
+  @is_held = false
 }
 
 pub fn reopen_album() { @is_looking_back = true }
@@ -71,6 +97,37 @@ pub fn start() {
   @flight = Flight(@round)
   @wake = Wake()
   @phase = :flying
+}
+
+pub fn begin_practice(finished: Finished, click_tick: Int) {
+  @practice = Practice {
+    outing: finished.outing,
+    start: Start(finished.round.plan, finished.flight, click_tick),
+    originals: finished.shots.filter(shot => shot.tick == click_tick),
+  }
+
+  @is_looking_back = false
+  start_over()
+}
+
+pub fn start_over() {
+  begun = @practice else return start()
+  @round = begun.start.round
+  @flight = Flight(@round)
+  @wake = begun.start.wake
+  @phase = :flying
+  @is_held = true
+}
+
+pub fn go() {
+  sound.wake_up()
+  controls.start_afresh()
+  @is_held = false
+}
+
+pub fn back_to_the_album() {
+  choose(@outing)
+  reopen_album()
 }
 
 pub fn pause() {
@@ -85,7 +142,7 @@ pub fn resume() {
 fn finish() {
   beat_best = saved.best(@outing).map(best => @round.stars() > best) else false
   shots = timing.shots(@round, @flight)
-  @last_finished = Finished { outing: @outing, round: @round, shots, beat_best }
+  @last_finished = Finished { outing: @outing, round: @round, flight: @flight, shots, beat_best }
   saved.record(@outing, @round.stars())
   @phase = :finished
 }
@@ -109,7 +166,7 @@ fn tick() {
 }
 
 task fly {
-  run while @phase is :warming_up | :flying and not @is_looking_back
+  run while @phase is :warming_up | :flying and not @is_looking_back and not @is_held
 
   var last_frame = await Window.next_frame()
   var pace = Pace()
@@ -117,7 +174,9 @@ task fly {
     now = await Window.next_frame()
     for _ in 0..pace.ticks_for(now - last_frame) { tick() }
     last_frame = now
-    if @phase == :flying and @round.is_over() { finish() }
+    if @phase == :flying and @round.is_over() {
+      if @practice is none { finish() } else { back_to_the_album() }
+    }
   }
 }
 
@@ -126,6 +185,6 @@ task notice_leaving {
   loop {
     await Window.wait_for(["blur"])
     controls.release_all()
-    pause()
+    if not @is_held { pause() }
   }
 }

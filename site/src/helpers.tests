@@ -1,5 +1,5 @@
 // Helpers that the page tests share.
-import test_tabs { BrowserTab, css, open_tab, wait }
+import test_tabs { BrowserTab, css, open_tab, role, wait }
 
 import ./rules/camera { Pixel }
 import ./rules/heading { Heading }
@@ -53,6 +53,19 @@ pub fn finished(outing: Str = "First light") -> BrowserTab {
   tab = take_off(outing: outing, frame_rate: 10)
   wait(40s)
   tab
+}
+
+pub fn practice(tab: BrowserTab, picture: Int) {
+  tab.click("Open picture {picture}")
+  tab.click("Practice this shot")
+}
+
+pub fn is_chosen(tab: BrowserTab, outing: Str) -> Bool {
+  tab.attribute(role(:button, outing), "aria-pressed") == "true"
+}
+
+pub fn album_words(tab: BrowserTab) -> List<Text> {
+  tab.texts(css(".album header, .prints li, .album footer button"))
 }
 
 // The round that a page has after this many frames with no steering, at ten a second.

@@ -1,5 +1,6 @@
 import test_tabs { BrowserTab, open_tab, wait }
 
+import ./helpers { practice }
 import ./rules/outings { Outing }
 import ./rules/swallow { ticks_a_second }
 
@@ -86,4 +87,16 @@ test "a round that begins in silence can have its sound turned on" {
   tab.click("Sound")
   expect Speaker.wake_up.calls.size == 1
   expect_at(listen(4), beep_pitch, [3.0, 3.5])
+}
+
+test "a practice is silent until Go, and then has its two beeps and its click" {
+  set_time_limit(120s)
+  tab = take_off_with_sound(:dawn)
+  wait(31s)
+  practice(tab, 3)
+  expect listen(5).is_empty()
+  tab.click("Go")
+  heard = listen(8)
+  expect_at(heard, beep_pitch, [2.0, 2.5])
+  expect_at(heard, shutter_pitch, [3.0])
 }

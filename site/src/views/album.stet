@@ -44,7 +44,12 @@ pub view Album(finished: Finished) {
     <Choices outing={finished.outing}/>
   </dialog.AlertDialog>
   if @opened is some(opened) {
-    <CloseUp shots={@shots} first={opened} on.close={@opened = none}/>
+    <CloseUp
+      shots={@shots}
+      first={opened}
+      on.practice={game.begin_practice(finished, value.tick)}
+      on.close={@opened = none}
+    />
   }
 }
 

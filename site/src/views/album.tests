@@ -1,7 +1,8 @@
 import test_tabs { BrowserTab, css, role, wait }
 
 import ../helpers {
-  circling, expect_shows, finished, finished_with_a_dive, pictures_with_a_dive, place_of, take_off,
+  album_words, circling, is_chosen, expect_shows, finished, finished_with_a_dive,
+  pictures_with_a_dive, place_of, take_off,
 }
 
 with test_tabs
@@ -93,14 +94,6 @@ test "the last outing has no next, and Escape goes back to the square" {
   expect tab.texts(css(".album footer button")) == ["Back to the square", "Fly again"]
   tab.press("escape")
   expect tab.is_visible("Take off") and not tab.is_visible(css(".album"))
-}
-
-fn is_chosen(tab: BrowserTab, outing: Str) -> Bool {
-  tab.attribute(role(:button, outing), "aria-pressed") == "true"
-}
-
-fn album_words(tab: BrowserTab) -> List<Text> {
-  tab.texts(css(".album header, .prints li, .album footer button"))
 }
 
 test "the last album reopens as it was, until another round is finished" {

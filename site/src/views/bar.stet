@@ -17,7 +17,10 @@ pub view Bar() {
       }
     } else {
       <Film/>
-      <p class="total" role="status">"★ {game.round.stars()} of {game.plan.possible_stars()}"</p>
+      <p class="total" role="status">
+        if game.practice is none { "★ {game.round.stars()} of {game.plan.possible_stars()}" } else { "Practice" }
+      </p>
+      if game.is_held { <button class="primary start" autofocus on.click={game.go()}>"Go"</button> }
     }
     <Tools/>
   </footer>
@@ -25,7 +28,7 @@ pub view Bar() {
 
 view Film() {
   <ol class="film" aria-label="The clicks, in order">
-    for i, click in game.plan.clicks key i {
+    for i, click in game.round.plan.clicks key i {
       <li class={click.tourist.name} class.next={game.next_click == click.tick}>
         <b>{click.tourist.title}</b>
         if game.round.album.get(i) is some(photo) { <Stars count={photo.stars()}/> }

@@ -29,7 +29,7 @@ h2 :global(.stars) { font-style: normal }
 p { margin: 0 }
 .miss { color: #9c3420; white-space: nowrap }
 .facts { color: #5a5468; font-size: 0.8rem }
-button { justify-self: end }
+.row { justify-content: end }
 
 .wider { width: 100%; border-radius: 6px }
 .veil { fill: var(--ink); fill-rule: evenodd; opacity: 0.28 }

@@ -13,7 +13,7 @@ import ./stars { Stars }
 
 const margin = 50.0
 
-pub view CloseUp(shots: [Shot], first: Size, on.close) {
+pub view CloseUp(shots: [Shot], first: Size, on.practice: Shot, on.close) {
   var shown = first
   live photo = shots[@shown].photo
 
@@ -30,7 +30,10 @@ pub view CloseUp(shots: [Shot], first: Size, on.close) {
     </div>
     <div class="notes">
       <Notes photo={@photo} miss={shots[@shown].miss}/>
-      <button on.click={on.close()}>"Back to the album"</button>
+      <div class="row">
+        <button on.click={on.close()}>"Back to the album"</button>
+        <button class="primary" on.click={on.practice(shots[@shown])}>"Practice this shot"</button>
+      </div>
     </div>
   </dialog.Dialog>
 }

@@ -46,7 +46,7 @@ pub view Rings() {
 
 pub view Awards() {
   for i, photo in game.round.album key i {
-    age = F64(game.round.tick - game.plan.clicks[i].tick) / F64(award_ticks)
+    age = F64(game.round.tick - game.round.plan.clicks[i].tick) / F64(award_ticks)
     if age >= 1.0 { continue }
 
     // Two pictures from one instant get a line each.
