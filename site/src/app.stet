@@ -12,6 +12,7 @@ import ./sound
 import ./speaker { Speaker, WebAudio }
 import ./views/album { Album }
 import ./views/bar { Bar }
+import ./views/comparison { Comparison }
 import ./views/paused { Paused }
 import ./views/stage { Stage }
 import ./views/viewfinder { Viewfinder }
@@ -61,5 +62,8 @@ view Page() {
     <tooltips.Tooltips/>
     if game.phase == :paused { <Paused/> }
     if game.on_show is some(finished) { <Album finished={finished}/> }
+    if game.practice is some(practice) and game.retakes is some(retakes) {
+      <Comparison originals={practice.originals} retakes={retakes}/>
+    }
   </main>
 }

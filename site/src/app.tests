@@ -1,6 +1,6 @@
-import test_tabs { BrowserTab, css, open_tab }
+import test_tabs { BrowserTab, css, open_tab, wait }
 
-import ./helpers { finished, take_off }
+import ./helpers { finished, practice, take_off }
 
 with test_tabs
 
@@ -16,16 +16,29 @@ test "the first screen says what to do, and Enter takes off" {
   expect tab.is_visible("Pause") and not tab.is_visible(css("h1"))
 }
 
-type Screen = square | round | pause | album | close_up
+type Screen =
+  | square
+  | round
+  | pause
+  | album
+  | close_up
+  | held
+  | held_pause
+  | practice
+  | practice_pause
+  | comparison
 
 fn open_at(screen: Screen) -> BrowserTab {
   tab = match screen {
     :square => open_tab("/")
     :round | :pause => take_off()
-    :album | :close_up => finished()
+    else => finished()
   }
 
-  if screen == :pause { tab.click("Pause") }
+  if screen is :held | :held_pause | :practice | :practice_pause | :comparison { practice(tab, 1) }
+  if screen is :practice | :practice_pause | :comparison { tab.click("Go") }
+  if screen == :comparison { wait(5s) }
+  if screen is :pause | :held_pause | :practice_pause { tab.click("Pause") }
   if screen == :close_up { tab.click("Open picture 1") }
   expect screen_of(tab) == screen
   tab
@@ -34,15 +47,29 @@ fn open_at(screen: Screen) -> BrowserTab {
 fn screen_of(tab: BrowserTab) -> Screen {
   if tab.is_visible(css(".close-up")) { return :close_up }
   if tab.is_visible(css(".album")) { return :album }
-  if tab.is_visible("Keep flying") { return :pause }
+  if tab.is_visible(css(".comparison")) { return :comparison }
+  is_practice = tab.texts(css(".total")) == ["Practice"]
+  is_held = tab.count(css(".start", text: "Go")) == 1
+  if tab.is_visible("Keep flying") {
+    return if is_held { :held_pause } else if is_practice { :practice_pause } else { :pause }
+  }
+
+  if is_practice {
+    return if is_held { :held } else { :practice }
+  }
+
   if tab.is_visible("Take off") { :square } else { :round }
 }
 
 table after_escape(screen: Screen) -> Screen {
-  :square or :album => :square
-  :round            => :pause
-  :pause            => :round
-  :close_up         => :album
+  :square or :album        => :square
+  :round                   => :pause
+  :pause                   => :round
+  :close_up or :comparison => :album
+  :held                    => :held_pause
+  :held_pause              => :held
+  :practice                => :practice_pause
+  :practice_pause          => :practice
 }
 
 test "on every screen, each press of Escape takes one step, however long it's held" {

@@ -53,6 +53,9 @@ pub live on_show = if (@phase == :finished and @practice is none) or @is_looking
   none
 }
 
+// The pictures of a try at a practice, once it's over.
+pub live retakes = if @phase == :finished and @practice is not none { some(timing.shots(@round, @flight)) } else { none }
+
 // The outing that's on the stage, which in a practice needn't be the one that's chosen.
 pub live staged = @practice?.outing else @outing
 pub live plan = @staged.plan()
@@ -175,7 +178,7 @@ task fly {
     for _ in 0..pace.ticks_for(now - last_frame) { tick() }
     last_frame = now
     if @phase == :flying and @round.is_over() {
-      if @practice is none { finish() } else { back_to_the_album() }
+      if @practice is none { finish() } else { @phase = :finished }
     }
   }
 }
