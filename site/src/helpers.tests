@@ -68,6 +68,23 @@ pub fn album_words(tab: BrowserTab) -> List<Text> {
   tab.texts(css(".album header, .prints li, .album footer button"))
 }
 
+// Expects these to show whole, inside the window and inside the dialog or the bar that has them.
+pub fn expect_fits(tab: BrowserTab, within: Str, parts: Str, count: Int) {
+  for (width, height) in [(844, 390), (390, 800), (1366, 768), (667, 375), (360, 640), (820, 1180)] {
+    tab.resize(width, height)
+    outer = tab.bounding_box(css(within))
+    expect outer.x >= 0.0 and outer.x + outer.width <= F64(width)
+    expect outer.y >= 0.0 and outer.y + outer.height <= F64(height)
+    boxes = tab.bounding_boxes(css("{within} :is({parts})"))
+    expect boxes.size == count
+    for box in boxes {
+      expect box.x >= outer.x and box.x + box.width <= outer.x + outer.width
+      expect box.y >= outer.y and box.y + box.height <= outer.y + outer.height
+      expect boxes.count(other => other.overlaps(box)) == 1
+    }
+  }
+}
+
 // The round that a page has after this many frames with no steering, at ten a second.
 fn unsteered(outing: Outing, frames: Int) -> Round {
   var round = Round(outing.plan()), pace = Pace()

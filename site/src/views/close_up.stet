@@ -28,19 +28,17 @@ pub view CloseUp(shots: [Shot], first: Size, on.practice: Shot, on.close) {
         <Picture photo={@photo}/>
       </Zoomable>
     </div>
-    <div class="notes">
-      <Notes photo={@photo} miss={shots[@shown].miss}/>
-      <div class="row">
-        <button on.click={on.close()}>"Back to the album"</button>
-        <button class="primary" on.click={on.practice(shots[@shown])}>"Practice this shot"</button>
-      </div>
+    <Notes photo={@photo} miss={shots[@shown].miss}/>
+    <div class="row choices">
+      <button on.click={on.close()}>"Back to the album"</button>
+      <button class="primary" on.click={on.practice(shots[@shown])}>"Practice this shot"</button>
     </div>
   </dialog.Dialog>
 }
 
 view Notes(photo: Photo, miss: Miss?) {
   <h2>{words.verdict(photo)} " " <Stars count={photo.stars()}/></h2>
-  <p>
+  <p class="why">
     {words.explanation(photo)}
     if miss is some(found) { " " <b class="miss">{words.early_or_late(found)}</b> }
   </p>

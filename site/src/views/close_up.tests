@@ -1,6 +1,8 @@
 import test_tabs { css, role }
 
-import ../helpers { expect_shows, finished, finished_with_a_dive, pictures_with_a_dive, place_of }
+import ../helpers {
+  expect_fits, expect_shows, finished, finished_with_a_dive, pictures_with_a_dive, place_of,
+}
 
 with test_tabs
 
@@ -65,4 +67,14 @@ test "the wider view rings the bird and her reflection" {
 test "the wider view grows to take in a bird that's far from the frame" {
   expect view_box(Pixel { x: 100.0, y: 50.0 }, Pixel { x: 100.0, y: 250.0 }) == "-100 -50 400 400"
   expect view_box(Pixel { x: 600.0, y: -40.0 }, Pixel { x: 600.0, y: 340.0 }) == "-50 -200 700 700"
+}
+
+test "every closer look shows whole, with its buttons, on a phone either way up and on a desktop" {
+  set_time_limit(180s)
+  tab = finished()
+  for picture in 1..=6 {
+    tab.click("Open picture {picture}")
+    expect_fits(tab, ".close-up", "button, .picture, .wider, h2, p", 10)
+    tab.press("escape")
+  }
 }

@@ -1,8 +1,8 @@
 import test_tabs { BrowserTab, css, role, wait }
 
 import ../helpers {
-  album_words, circling, expect_shows, finished, is_chosen, is_within_3_cm, pictured_at, practice,
-  take_off, transforms,
+  album_words, circling, expect_fits, expect_shows, finished, is_chosen, is_within_3_cm,
+  pictured_at, practice, take_off, transforms,
 }
 
 with test_tabs
@@ -118,4 +118,22 @@ test "with the pointer where it rested in the round, a pair's pictures are the v
       expect_shows(tab, ".both:nth-child({i + 1}) .take:nth-of-type({side})", photo)
     }
   }
+}
+
+test "a practice's buttons and pictures show whole, on a phone either way up and on a desktop" {
+  set_time_limit(180s)
+  (picture, tourists) = each((1, 1), (2, 2))
+  tab = take_off(outing: "The festival", frame_rate: 10)
+  tab.point_at(css(".action"), 600.0, 411.5)
+  wait(31s)
+  practice(tab, picture)
+  expect_fits(tab, ".bar", "button, .total, .film li", 5 + tourists)
+  tab.click("Pause")
+  expect_fits(tab, "dialog", "button", 3)
+  tab.click("Start over")
+  go_to_the_end(tab)
+
+  // The pair's captions are as long as they can be.
+  if tourists == 2 { expect tab.count(css(".take:nth-of-type(1) .miss")) == 2 }
+  expect_fits(tab, ".comparison", "button, .picture, figcaption, h2", 2 + 5 * tourists)
 }
