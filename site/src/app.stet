@@ -26,6 +26,10 @@ claim before saved.record(_, stars) {
   Round.is_over returned true and (any Round.stars returned earned { stars == earned })
 }
 
+// A practice neither saves a score nor replaces the last album.
+claim before game.finish() { game.practice is none }
+claim never uses saved.record except [game.finish]
+
 // Only the game's loop moves a round on.
 claim never uses Round.advance except [game.fly]
 

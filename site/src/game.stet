@@ -54,7 +54,11 @@ pub live on_show = if (@phase == :finished and @practice is none) or @is_looking
 }
 
 // The pictures of a try at a practice, once it's over.
-pub live retakes = if @phase == :finished and @practice is not none { some(timing.shots(@round, @flight)) } else { none }
+pub live retakes = if @phase == :finished and @practice is not none {
+  some(timing.shots(@round, @flight))
+} else {
+  none
+}
 
 // The outing that's on the stage, which in a practice needn't be the one that's chosen.
 pub live staged = @practice?.outing else @outing

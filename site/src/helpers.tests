@@ -34,7 +34,9 @@ pub fn pictured_at(tab: BrowserTab, picture: Str, outing: Outing, tourist: Touri
 // Which way a drawing of her faces, in degrees counterclockwise from the right.
 pub fn facing(tab: BrowserTab, selector: Str) -> F64 { -numbers_in(transforms(tab, [selector]))[4] }
 
-pub fn is_within_3_cm(place: Point, x: F64, y: F64) -> Bool { (place - Point { x, y }).length() <= 0.03 }
+pub fn is_within_3_cm(place: Point, x: F64, y: F64) -> Bool {
+  (place - Point { x, y }).length() <= 0.03
+}
 
 // Opens the page and starts an outing. She sets off to the right from (-5, 2), at 3.1 m a second.
 pub fn take_off(outing: Str = "First light", frame_rate: Int = 20) -> BrowserTab {
@@ -70,7 +72,9 @@ pub fn album_words(tab: BrowserTab) -> List<Text> {
 
 // Expects these to show whole, inside the window and inside the dialog or the bar that has them.
 pub fn expect_fits(tab: BrowserTab, within: Str, parts: Str, count: Int) {
-  for (width, height) in [(844, 390), (390, 800), (1366, 768), (667, 375), (360, 640), (820, 1180)] {
+  for (width, height) in [
+    (844, 390), (390, 800), (1366, 768), (667, 375), (360, 640), (820, 1180),
+  ] {
     tab.resize(width, height)
     outer = tab.bounding_box(css(within))
     expect outer.x >= 0.0 and outer.x + outer.width <= F64(width)

@@ -2,7 +2,7 @@
 import ./instant { Instant }
 import ./round { Round }
 
-pub type Flight { first_tick: Int, instants: List<Instant> }
+pub type Flight { first_tick: Size, instants: List<Instant> }
 
 // It begins with the round as it is now.
 pub fn Flight.new(round: Round) -> Flight {
@@ -17,7 +17,9 @@ pub fn Flight.follow(edit self, round: Round) {
 
   // The round's instant is kept under its own tick, and no other tick's changes.
   claim identical(@at(round.tick), some(round.instant()))
-  claim every tick: Int { tick == round.tick or identical(@at(tick), (old self).at(tick)) }
+  claim every tick: Int {
+    tick == round.tick or identical(@at(tick), (old self).at(tick))
+  }
 
   @instants.push(round.instant())
 }

@@ -1,5 +1,6 @@
 // Another go at one click of a round that's over, from three seconds before it.
 import ./flight { Flight }
+import ./heading { Heading }
 import ./plan { Plan }
 import ./round { Round }
 import ./swallow { ticks_a_second }
@@ -37,4 +38,32 @@ fn wake_at(flight: Flight, until: Int) -> Wake {
   }
 
   wake
+}
+
+// A practice that's steered as its round was gives the very same pictures. Nothing calls this: it
+// flies any round through the three seconds before a click, beside the practice of that click.
+pub fn gives_the_same_pictures(
+  take round: Round,
+  flight: Flight,
+  wishes: [Heading?],
+) -> ProofOnly<Bool> {
+  proved require wishes.size == 720 and identical(flight.at(round.tick), some(round.instant()))
+  claim result
+
+  (plan, first_tick) = (copy round.plan, round.tick)
+  var real = round, again = Start(plan, flight, first_tick + 720).round
+  spec its_plan = again.plan
+  for i in 0..719 {
+    invariant real.tick == first_tick + i and again.tick == real.tick
+    invariant identical(real.plan, plan) and identical(again.plan, its_plan)
+    invariant identical(again.instant(), real.instant()) and again.album.is_empty()
+
+    real.advance(wishes[i])
+    again.advance(wishes[i])
+  }
+
+  spec earlier = real.album
+  real.advance(wishes[719])
+  again.advance(wishes[719])
+  proof_only(identical(real.album, earlier + again.album))
 }

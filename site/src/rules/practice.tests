@@ -1,6 +1,5 @@
 import random
 
-import ./heading { Heading }
 import ./outings { Outing }
 
 test "steered as its round was, a practice of any click gives the very same pictures" {

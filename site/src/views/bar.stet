@@ -18,9 +18,15 @@ pub view Bar() {
     } else {
       <Film/>
       <p class="total" role="status">
-        if game.practice is none { "★ {game.round.stars()} of {game.plan.possible_stars()}" } else { "Practice" }
+        if game.practice is none {
+          "★ {game.round.stars()} of {game.plan.possible_stars()}"
+        } else {
+          "Practice"
+        }
       </p>
-      if game.is_held { <button class="primary start" autofocus on.click={game.go()}>"Go"</button> }
+      if game.is_held {
+        <button class="primary start" autofocus on.click={game.go()}>"Go"</button>
+      }
     }
     <Tools/>
   </footer>
