@@ -1,6 +1,6 @@
 import test_tabs { BrowserTab, css, open_tab, wait }
 
-import ./helpers { take_off }
+import ./helpers { practice, take_off }
 
 with test_tabs
 
@@ -48,9 +48,16 @@ test "the best score for each outing is kept, and a worse one doesn't replace it
   tab.click("Last album")
   expect tab.texts(css(".score")) == better and tab.is_visible("Your best yet")
 
+  // And after a practice that goes badly.
+  practice(tab, 1)
+  tab.click("Go")
+  fly_badly(tab)
+  tab.click("Back to the album")
+  expect tab.texts(css(".score")) == better and tab.is_visible("Your best yet")
+
   tab.click("Fly again")
   fly_badly(tab)
-  expect not tab.is_visible("Your best yet")
+  expect not tab.is_visible("Your best yet") and tab.count(css(".print")) == 6
   tab.reload()
   expect scores(tab) == better + ["8 pictures", "8 pictures", "10 pictures", "12 pictures"]
 }

@@ -54,7 +54,7 @@ test "each try is shown beside the original, and even a better one changes no al
   expect album_words(tab) == album and tab.texts(css(".score")) == ["★ 7 of 18"]
   expect tab.is_focused("Fly again")
   tab.click("Back to the square")
-  expect tab.texts(css(".outing small"))[0] == "★ 7 of 18"
+  expect tab.texts(css(".outing small"))[0] == "★ 7 of 18" and tab.is_focused("Take off")
   tab.reload()
   expect tab.texts(css(".outing small"))[0] == "★ 7 of 18"
 }
