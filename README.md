@@ -52,9 +52,9 @@ wherever one scrolls, it says that there's more.
 ### The ghost
 
 With the guides on, the stage shows a ghost of her for the last two seconds before each click, with a
-faint path to it. It's where she'll be at the click, facing as she will, if the steering stays as it
-is, and it follows new steering at once. A pause drops the pointer, so the ghost does too. It shows the
-stars that the picture would earn, by name for a pair, and turns gold when all are three. It says
+faint path to it. It's where she'll be at the click, facing as she will, if the steering stays as it is,
+and it follows new steering at once. A pause drops the pointer, so the ghost does too. It shows the
+stars that the picture would earn, by name for a pair, and gets a gold disc when all are three. It says
 "Ripples" if the water will be rippled, even by a skim that's still to come. It's never in a viewfinder
 or a picture. The guides also draw a line over the puddle, below which she skims.
 
@@ -108,11 +108,22 @@ The buttons of a closer look and of a practice show without scrolling at 844 by 
 - However long a frame stalls, it counts for at most 25 ticks, which is about a tenth of a second. At
   ten frames a second or more, no time is lost or gained.
 - The tourists who are named as next are just those whose click comes soonest.
+- There's a ghost just for the last two seconds before each click, and it never lies. If the steering
+  stays as it is, the round takes exactly the pictures that the ghost foresaw, with the same place,
+  facing, wings and water, and so the same stars.
+- A kept flight gives back each tick's bird and water as they were. In it, early or late names the
+  nearest tick within a second at which that tourist would have had three stars, and the earlier on a
+  tie. It says neither just when there's no such tick, or the click itself is one.
+- A practice starts three seconds before its click, with the bird and the water that the flight kept,
+  the same props and frames, and only that click or pair. Steered as the round was, tick for tick, it
+  gives the very same pictures.
 
 **Proved,** of every handler and task on the page: only the game's loop moves a round on. It saves a
 score only once it has found a round to be over, and only a total that a round gave it. That this
-is the round that was just flown, and that a worse score never replaces a better, is only tested. No
-note is sent to the speaker while Sound is off. Stet's claims about pages are experimental.
+is the round that was just flown, and that a worse score never replaces a better, is only tested. The
+step that saves a score and replaces the last album is never taken in a practice, and nothing else
+saves a score. That nothing else changes an album is only tested. No note is sent to the speaker while
+Sound is off. Stet's claims about pages are experimental.
 
 **Only tested:**
 
@@ -127,7 +138,13 @@ note is sent to the speaker while Sound is off. Stet's claims about pages are ex
 - That every outing can be flown perfectly, and that every dot in a guide's patch gives three stars, to
   both tourists if it's shared.
 - That the page gives the rules the right things: the outing's plan, the player's steering, the time
-  between frames, and the outing to save a score under.
+  between frames, and the outing to save a score under. That the ghost gets the same steering as she
+  does, and a practice the flight and the click of the picture that's open.
+- That the ghost, its path and its stars are drawn as they were foreseen, on the stage alone and only
+  with the guides on. That the line over the puddle is where she starts to skim.
+- That each early or late goes with its own picture, and is rounded up to a tenth.
+- That a practice is held until "Go", has her trail and the rings as they were, shows each new picture
+  beside its original, and leaves the chosen outing alone.
 - That the page draws what was judged. Her outline and its mirror image run through the points that
   she's judged by, and any 3 cm of her that's drawn is judged. The props, the tower and the water's
   edge are where the rules have them, and only a prop covers her, never its post. Chromium is asked
@@ -139,7 +156,8 @@ note is sent to the speaker while Sound is off. Stet's claims about pages are ex
 - That the beeps and the shutter's sound come on time. The tests listen in the speaker's place.
 - The seconds that a finger counts down, and the controls, pausing, saving and layout.
 
-**Not checked:** no test looks at any other colors, or hears what the browser makes of a note.
+**Not checked:** no test looks at any other colors, such as the ghost's, or hears what the browser makes
+of a note.
 
 **Simplified:**
 
@@ -155,9 +173,10 @@ with her middle on the paint, up to about 2% of pictures aren't perfect.
 
 ## The code
 
-In site/src, rules/ has the geometry, the flight and the scoring, with no vars or views. art/ draws the
-square through any camera, and views/ has the stage, the viewfinders and the album. game.stet has the
-state and the loop, and speaker.stet the port that sounds go through.
+In site/src, rules/ has the geometry, the flight and the scoring, with no vars or views. An `Instant`
+is her and the water at one tick: the ghost flies one ahead, a `Flight` keeps them all, and a practice
+starts from one. art/ draws the square through any camera, and views/ has the stage, the viewfinders
+and the album. game.stet has the state and the loop, and speaker.stet the port that sounds go through.
 
 Of Stet's own parts it uses the look, icons, dialog, tooltips and zoomable. It leaves shortcuts, since
 steering needs keys that are held; tabs, since choosing an outing changes the whole scene and not a
