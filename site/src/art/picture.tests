@@ -136,7 +136,7 @@ test "a lantern's post doesn't cut through a perfect picture, and the lantern st
   tab.point_at(css(".action"), pointer.x, pointer.y)
   wait(40s - 100ms * frames)
   tab.click("Open picture {number}")
-  expect tab.texts(css(".notes .stars")) == ["★★★"]
+  expect tab.texts(css(".close-up .stars")) == ["★★★"]
   for point in points_on(photo.bird) {
     expect is_on_top(tab, ".mirrored-bird", photo, point.mirrored())
   }
