@@ -13,6 +13,13 @@ been tried in Chromium.
     stet prove
     stet release        # writes the site to site/dist
 
+## An open question
+
+Should "Back two seconds" undo a picture? Its ticket doesn't say, and none of its cases goes back over
+a click. Undoing one would break a rule that always holds here: each click adds exactly one picture to
+the album, and earlier pictures never change. So it stops at the last click, if that was less than two
+seconds ago.
+
 ## How to play
 
 Choose an outing and take off. She flies toward the pointer or your finger, or the way that the arrow
@@ -56,7 +63,8 @@ faint path to it. It's where she'll be at the click, facing as she will, if the 
 and it follows new steering at once. A pause drops the pointer, so the ghost does too. It shows the
 stars that the picture would earn, by name for a pair, and gets a gold disc when all are three. It says
 "Ripples" if the water will be rippled, even by a skim that's still to come. It's never in a viewfinder
-or a picture. The guides also draw a line over the puddle, below which she skims.
+or a picture, and never hides a patch's name. The guides also draw a line over the puddle, below which
+she skims.
 
 ### Early or late
 
@@ -79,6 +87,21 @@ doesn't. A practice changes no album, no best score and no "Your best yet", nor 
 
 The buttons of a closer look and of a practice show without scrolling at 844 by 390, 390 by 800 and
 1366 by 768.
+
+### Going back
+
+Every pause, in a round or a practice, offers "Back two seconds". That takes her, her trail, the water
+and the countdown back to how they were two seconds earlier. It stops short at the take-off, at the
+start of a practice, or at the last click, since a picture that's been taken stays. The pause says so
+when a click is in the way.
+
+The pause closes, and she's held until "Go", just as in a practice. You can pause while she's held and
+go back again, as often as you like, with the guides on or off. In a round, "Start over" still begins at
+once. Fingers, beeps and the ghost follow the countdown.
+
+The stretch that you gave up is forgotten, so early or late and "Practice this shot" go by what you flew
+in its place. The round still shows its total, and can set a best score. The pause's four buttons show
+without scrolling at the same three sizes.
 
 ## The rules that it keeps
 
