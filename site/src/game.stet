@@ -120,8 +120,8 @@ pub fn begin_practice(finished: Finished, click_tick: Int) {
 pub fn start_over() {
   begun = @practice else return start()
   @round = begun.start.round
-  @flight = Flight(@round)
   @wake = begun.start.wake
+  @flight = Flight(@round, wake: @wake)
   @phase = :flying
   @is_held = true
 }

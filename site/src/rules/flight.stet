@@ -1,14 +1,15 @@
 // A flight as it was really flown, tick by tick.
 import ./instant { Instant }
 import ./round { Round }
+import ./wake { Wake }
 
-pub type Flight { first_tick: Size, instants: List<Instant> }
+pub type Flight { first_tick: Size, first_wake: Wake, instants: List<Instant> }
 
-// It begins with the round as it is now.
-pub fn Flight.new(round: Round) -> Flight {
+// It begins with the round as it is now. One that's taken up partway already has a wake.
+pub fn Flight.new(round: Round, wake: Wake = Wake()) -> Flight {
   claim identical(result.at(round.tick), some(round.instant()))
 
-  Flight { first_tick: round.tick, instants: [round.instant()] }
+  Flight { first_tick: round.tick, first_wake: wake, instants: [round.instant()] }
 }
 
 // This has to be called after each of the round's ticks.
@@ -28,4 +29,14 @@ pub fn Flight.follow(edit self, round: Round) {
 pub fn Flight.at(self, tick: Int) -> Instant? {
   if tick < @first_tick { return none }
   try @instants.get(tick - @first_tick)
+}
+
+// Her trail and the rings on the water, as they were at a tick that was flown.
+pub fn Flight.wake_at(self, until: Int) -> Wake {
+  var wake = @first_wake
+  for tick in @first_tick + 1..=until {
+    wake.follow(@instants[tick - @first_tick].swallow, tick)
+  }
+
+  wake
 }

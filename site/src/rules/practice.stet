@@ -25,19 +25,7 @@ pub fn Start.new(plan: Plan, flight: Flight, click_tick: Int) -> Start {
   tick = click_tick - run_up_ticks
   instant = flight.at(tick) else panic("a click comes at least three seconds into its flight")
   clicks = plan.clicks.filter(click => click.tick == click_tick)
-  Start {
-    round: Round.resumed(Plan { ..plan, clicks }, tick, instant),
-    wake: wake_at(flight, tick),
-  }
-}
-
-fn wake_at(flight: Flight, until: Int) -> Wake {
-  var wake = Wake()
-  for tick in 1..=until {
-    if flight.at(tick) is some(instant) { wake.follow(instant.swallow, tick) }
-  }
-
-  wake
+  Start { round: Round.resumed(Plan { ..plan, clicks }, tick, instant), wake: flight.wake_at(tick) }
 }
 
 // A practice that's steered as its round was gives the very same pictures. Nothing calls this: it

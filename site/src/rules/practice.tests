@@ -25,8 +25,16 @@ test "steered as its round was, a practice of any click gives the very same pict
   for click in clicks {
     start = Start(round.plan, flight, click.tick)
     expect start.wake == wakes[click.tick - 720]
-    var again = start.round
-    while not again.is_over() { again.advance(wishes[again.tick]) }
+    var again = start.round, its_flight = Flight(again, wake: start.wake)
+    while not again.is_over() {
+      again.advance(wishes[again.tick])
+      its_flight.follow(again)
+    }
+
+    for ticks in [720, 719, 650, 300, 0] {
+      expect its_flight.wake_at(click.tick - ticks) == wakes[click.tick - ticks]
+    }
+
     first = clicks.count(other => other.tick < click.tick)
     expect again.album == round.album[first..clicks.count(other => other.tick <= click.tick)]
     expect again.tick == click.tick + 360
