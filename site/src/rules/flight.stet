@@ -3,7 +3,7 @@ import ./instant { Instant }
 import ./round { Round }
 import ./wake { Wake }
 
-pub type Flight { first_tick: Size, first_wake: Wake, instants: List<Instant> }
+pub type Flight { pub readonly first_tick: Size, first_wake: Wake, instants: List<Instant> }
 
 // It begins with the round as it is now. One that's taken up partway already has a wake.
 pub fn Flight.new(round: Round, wake: Wake = Wake()) -> Flight {
@@ -23,6 +23,12 @@ pub fn Flight.follow(edit self, round: Round) {
   }
 
   @instants.push(round.instant())
+}
+
+pub fn Flight.forget_after(edit self, last_tick: Int) {
+  require last_tick >= @first_tick
+
+  @instants.truncate(last_tick - @first_tick + 1)
 }
 
 // Returns none for a tick that wasn't flown.

@@ -112,6 +112,16 @@ pub fn Round.advance(edit self, wish: Heading?) {
   @tick = now
 }
 
+// Returns to an earlier tick. No click can have come since, for its picture is there to stay.
+pub fn Round.return_to(edit self, tick: Int, then: Instant) {
+  require tick <= @tick
+  require @plan.clicks.all(click => click.tick <= tick or click.tick > @tick)
+
+  @tick = tick
+  @swallow = then.swallow
+  @ticks_until_calm = then.ticks_until_calm
+}
+
 spec fn flown(start: Swallow, wish: Heading?) -> Swallow {
   var swallow = start
   swallow.fly(wish)
