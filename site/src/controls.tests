@@ -97,7 +97,7 @@ table Key | x: F64 | y: F64 {
   left    | -1.0   | 0.0
 }
 
-type Step = flip(Key) | next_screen | start_over | back_to_the_square | leave_the_window
+type Step = flip(Key) | next_screen | start_over | go_back | back_to_the_square | leave_the_window
 type Steps = List<Step> where it.size <= 10
 
 // No time passes until the end, so that she always sets off from the start.
@@ -124,6 +124,7 @@ test "she's steered by just the keys that are down, on whichever screen they mov
         tab.press("escape")
       }
       :start_over => if is_paused { tab.click("Start over") }
+      :go_back => if is_paused { tab.click("Back two seconds") }
       :back_to_the_square => if is_paused { tab.click("Back to the square") }
       :leave_the_window => {
         tab.hide()
@@ -133,7 +134,7 @@ test "she's steered by just the keys that are down, on whichever screen they mov
     }
   }
 
-  for button in ["Take off", "Keep flying"] {
+  for button in ["Take off", "Keep flying", "Go"] {
     if tab.is_visible(button) { tab.click(button) }
   }
 

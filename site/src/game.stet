@@ -5,6 +5,7 @@ import ./rules/outings { Outing }
 import ./rules/pace { Pace }
 import ./rules/plan { Plan }
 import ./rules/practice { Start }
+import ./rules/rewind
 import ./rules/round { Round }
 import ./rules/swallow { ticks_a_second }
 import ./rules/timing { Shot }
@@ -42,8 +43,10 @@ var flight = Flight(@round)
 pub var last_finished: Finished? = none
 var is_looking_back = false
 
-// During a practice, the round and its phases are the practice's. Each try is held until "Go".
+// During a practice, the round and its phases are the practice's.
 pub var practice: Practice? = none
+
+// She waits for "Go" at the start of each try at a practice, and after going back.
 pub var is_held = false
 
 // The round whose album is open, either as it ends or later, from the square.
@@ -104,6 +107,7 @@ pub fn start() {
   @flight = Flight(@round)
   @wake = Wake()
   @phase = :flying
+  @is_held = false
 }
 
 pub fn begin_practice(finished: Finished, click_tick: Int) {
@@ -122,6 +126,13 @@ pub fn start_over() {
   @round = begun.start.round
   @wake = begun.start.wake
   @flight = Flight(@round, wake: @wake)
+  @phase = :flying
+  @is_held = true
+}
+
+pub fn go_back() {
+  rewind.go_back(edit @round, edit @flight)
+  @wake = @flight.wake_at(@round.tick)
   @phase = :flying
   @is_held = true
 }

@@ -100,3 +100,15 @@ test "a practice is silent until Go, and then has its two beeps and its click" {
   expect_at(heard, beep_pitch, [2.0, 2.5])
   expect_at(heard, shutter_pitch, [3.0])
 }
+
+test "after going back it's silent until Go, and then the beeps follow the countdown" {
+  tab = take_off_with_sound(:dawn)
+  wait(4500ms)
+  tab.press("p")
+  tab.click("Back two seconds")
+  expect listen(5).is_empty()
+  tab.click("Go")
+  heard = listen(4)
+  expect_at(heard, beep_pitch, [2.0, 2.5])
+  expect_at(heard, shutter_pitch, [3.0])
+}

@@ -25,7 +25,7 @@ pub view Bar() {
         }
       </p>
       if game.is_held {
-        <button class="primary start" autofocus on.click={game.go()}>"Go"</button>
+        <button id="go" class="primary start" autofocus on.click={game.go()}>"Go"</button>
       }
     }
     <Tools/>

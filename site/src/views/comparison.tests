@@ -129,7 +129,7 @@ test "a practice's buttons and pictures show whole, on a phone either way up and
   practice(tab, picture)
   expect_fits(tab, ".bar", "button, .total, .film li", 5 + tourists)
   tab.click("Pause")
-  expect_fits(tab, "dialog", "button", 3)
+  expect_fits(tab, "dialog", "button", 4)
   tab.click("Start over")
   go_to_the_end(tab)
 
