@@ -12,6 +12,7 @@ fn go_back_and_offer_go() {
 
 pub view Paused() {
   <dialog.Dialog
+    class="paused"
     aria-label="Paused"
     on.close={game.resume()}
     on.keydown={controls.press_in_dialog(event)}

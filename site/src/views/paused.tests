@@ -1,8 +1,8 @@
 import test_tabs { BrowserTab, css, role, wait }
 
 import ../helpers {
-  facing, finished, is_within_3_cm, on_stage, path_of, pictured_at, practice, swallow_at, take_off,
-  transforms,
+  expect_fits, facing, finished, is_within_3_cm, on_stage, path_of, pictured_at, practice,
+  swallow_at, take_off, transforms,
 }
 
 with test_tabs
@@ -199,4 +199,14 @@ test "after going back, only Go sets her off, and it drops the pointer" {
   tab.point_at(css(".action"), 201.0, 100.0)
   wait(500ms)
   expect swallow_at(tab).y > 2.3
+}
+
+test "the pause's four buttons show whole, and so does the longest bar with Go in it" {
+  set_time_limit(180s)
+  tab = take_off(outing: "Lanterns", frame_rate: 10)
+  wait(5s)
+  tab.press("p")
+  expect_fits(tab, "dialog", "h2, p, button", 7)
+  tab.click("Back two seconds")
+  expect_fits(tab, ".bar", "button, .total, .film li", 17)
 }
