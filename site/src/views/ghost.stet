@@ -12,7 +12,8 @@ import ./stars { star_text }
 // Her path is drawn through every few ticks, which looks as smooth as through all of them.
 const ticks_between_points = 6
 
-pub view Ghost() {
+// `name_at` is where the name hangs from, on the patch for this click.
+pub view Ghost(name_at: Point?) {
   ghost = foresee(game.round, controls.steering()) else return
 
   bird = ghost.photos[0].bird
@@ -24,7 +25,12 @@ pub view Ghost() {
       <circle class="glow" transform={moved_to(bird.position)} r="33"/>
     }
     <BirdOutline camera={spectator} pose={bird}/>
-    <Forecast lines={forecast(ghost.photos)} bird={bird.position} is_pair={ghost.photos.size > 1}/>
+    <Forecast
+      lines={forecast(ghost.photos)}
+      bird={bird.position}
+      is_pair={ghost.photos.size > 1}
+      name_at={name_at}
+    />
   </g>
 }
 
@@ -35,9 +41,11 @@ fn thinned(path: [Point]) -> List<Point> {
   [path[0]] + path.chunks(ticks_between_points).list().map(stretch => stretch[stretch.size - 1])
 }
 
-// The words go above the ghost, unless they'd run off the top or cover a shared patch's names.
-view Forecast(lines: [Text], bird: Point, is_pair: Bool) {
-  live is_below = bird.y > if is_pair { 1.5 } else { 4.6 }
+// The words go above the ghost, unless they'd run off the top or into a patch's name.
+view Forecast(lines: [Text], bird: Point, is_pair: Bool, name_at: Point?) {
+  live is_under_name =
+    name_at is some(name) and (name.x - bird.x).abs() < 1.4 and 0.35 < name.y - bird.y < 1.4
+  live is_below = @is_under_name or bird.y > if is_pair { 1.5 } else { 4.6 }
   live farthest = if is_pair { 5.2 } else { 6.0 }
   live place = Point {
     x: bird.x.clamp(-@farthest, @farthest),

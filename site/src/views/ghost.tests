@@ -136,3 +136,30 @@ test "it follows each change of steering before she has moved" {
   wait(1600ms)
   expect tab.texts(css(".film .stars")) == ["★★★"]
 }
+
+test "a patch's name is drawn over the gold disc" {
+  tab = take_off(frame_rate: 10)
+  wait(4s)
+  expect tab.bounding_box(css(".glow")).overlaps(tab.bounding_box(css(".names.next")))
+  expect tab.count(css(".foreseen ~ .names")) == 4 and tab.count(css(".names ~ .foreseen")) == 0
+}
+
+test "from under a patch's name, its stars keep clear of the name" {
+  set_time_limit(180s)
+  tab = take_off(frame_rate: 10)
+  (width, height) = each((1366, 768), (390, 800))
+  tab.resize(width, height)
+  wait(3600ms)
+  var under_the_name = 0
+  for step in 0..36 {
+    // The pointer sweeps the lower half of Marisol's patch, and the air below it.
+    (x, y) = (780.0 + 30.0 * F64(step % 6), 270.0 + 25.0 * F64(step / 6))
+    tab.point_at(css(".action"), x, y)
+    (ghost, name) = (tab.bounding_box(css(the_ghost)), tab.bounding_box(css(".names.next")))
+    if ghost.y < name.y + name.height { continue }
+    if ghost.x < name.x + name.width and name.x < ghost.x + ghost.width { under_the_name += 1 }
+    expect not tab.bounding_box(css(".forecast")).overlaps(name)
+  }
+
+  expect under_the_name >= 5
+}

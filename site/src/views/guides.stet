@@ -44,9 +44,10 @@ pub view Guides() {
     </g>
   }
 
-  // The names come last, so that no patch covers another's.
+  <Ghost name_at={@patches.first_where(patch => patch.tourists == game.next_up)?.top}/>
+
+  // The names come last, so that neither a patch nor the ghost covers one.
   for i, patch in @patches key i { <Names patch={patch} emphasis={@emphases[i]}/> }
-  <Ghost/>
 }
 
 // A line of no length with round ends is a dot, and wide dots run together into a patch.
