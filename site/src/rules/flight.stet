@@ -40,9 +40,7 @@ pub fn Flight.at(self, tick: Int) -> Instant? {
 // Her trail and the rings on the water, as they were at a tick that was flown.
 pub fn Flight.wake_at(self, until: Int) -> Wake {
   var wake = @first_wake
-  for tick in @first_tick + 1..=until {
-    wake.follow(@instants[tick - @first_tick].swallow, tick)
-  }
+  for tick in @first_tick + 1..=until { wake.follow(@instants[tick - @first_tick].swallow, tick) }
 
   wake
 }
