@@ -63,8 +63,8 @@ faint path to it. It's where she'll be at the click, facing as she will, if the 
 and it follows new steering at once. A pause drops the pointer, so the ghost does too. It shows the
 stars that the picture would earn, by name for a pair, and gets a gold disc when all are three. It says
 "Ripples" if the water will be rippled, even by a skim that's still to come. It's never in a viewfinder
-or a picture, and never hides a patch's name. The guides also draw a line over the puddle, below which
-she skims.
+or a picture. A patch's name is drawn over it, and when it's just under that name its stars go below it.
+The guides also draw a line over the puddle, below which she skims.
 
 ### Early or late
 
@@ -133,13 +133,17 @@ without scrolling at the same three sizes.
 - The tourists who are named as next are just those whose click comes soonest.
 - There's a ghost just for the last two seconds before each click, and it never lies. If the steering
   stays as it is, the round takes exactly the pictures that the ghost foresaw, with the same place,
-  facing, wings and water, and so the same stars.
+  facing, wings and water, and so the same stars. That holds of any round, so also after going back.
 - A kept flight gives back each tick's bird and water as they were. In it, early or late names the
   nearest tick within a second at which that tourist would have had three stars, and the earlier on a
   tie. It says neither just when there's no such tick, or the click itself is one.
 - A practice starts three seconds before its click, with the bird and the water that the flight kept,
   the same props and frames, and only that click or pair. Steered as the round was, tick for tick, it
   gives the very same pictures.
+- Going back takes a round two seconds back, and stops short only at the start of its flight or at the
+  last click. It gives the very round that there was at that tick, with her and the water, so steered
+  as before she flies just as before. No picture is lost or changed, and no click comes twice. The kept
+  flight forgets the ticks that were given up, and no others.
 
 **Proved,** of every handler and task on the page: only the game's loop moves a round on. It saves a
 score only once it has found a round to be over, and only a total that a round gave it. That this
@@ -168,6 +172,10 @@ Sound is off. Stet's claims about pages are experimental.
 - That each early or late goes with its own picture, and is rounded up to a tenth.
 - That a practice is held until "Go", has her trail and the rings as they were, shows each new picture
   beside its original, and leaves the chosen outing alone.
+- That going back is given the round's own flight, brings back her trail and the rings, and holds her
+  until "Go". That no ghost shows while she's held, where it could follow a pointer that "Go" then drops.
+- That a patch's name is drawn over the ghost, and that the stars of a ghost under Marisol's name keep
+  clear of it.
 - That the page draws what was judged. Her outline and its mirror image run through the points that
   she's judged by, and any 3 cm of her that's drawn is judged. The props, the tower and the water's
   edge are where the rules have them, and only a prop covers her, never its post. Chromium is asked
@@ -197,9 +205,10 @@ with her middle on the paint, up to about 2% of pictures aren't perfect.
 ## The code
 
 In site/src, rules/ has the geometry, the flight and the scoring, with no vars or views. An `Instant`
-is her and the water at one tick: the ghost flies one ahead, a `Flight` keeps them all, and a practice
-starts from one. art/ draws the square through any camera, and views/ has the stage, the viewfinders
-and the album. game.stet has the state and the loop, and speaker.stet the port that sounds go through.
+is her and the water at one tick: the ghost flies one ahead, a `Flight` keeps them all, a practice
+starts from one, and going back returns to one. art/ draws the square through any camera, and views/
+has the stage, the viewfinders and the album. game.stet has the state and the loop, and speaker.stet
+the port that sounds go through.
 
 Of Stet's own parts it uses the look, icons, dialog, tooltips and zoomable. It leaves shortcuts, since
 steering needs keys that are held; tabs, since choosing an outing changes the whole scene and not a
