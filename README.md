@@ -105,7 +105,10 @@ without scrolling at the same three sizes.
 
 ## The rules that it keeps
 
-**Proved,** of the code in site/src/rules:
+The game moves in ticks of 1/240 s.
+
+**Proved,** of the code in site/src/rules. The geometry under these rules, and what the page gives them
+and draws of them, are only tested, as listed further down.
 
 - Each click adds exactly one picture to the album, even when clicks come together. Earlier pictures
   never change. A round is over just when a second and a half has passed since its last click, so
@@ -123,40 +126,43 @@ without scrolling at the same three sizes.
 - She skims just when she's lower than half a meter over the puddle. That ripples the water for all
   four tourists until two and a half seconds later, nothing else does, and a rippled picture earns
   nothing.
-- In each tick of a round, which is 1/240 s, she moves the way that she faces. She goes at least 6 mm,
-  and no more than 25 mm across or up, so she neither hovers nor jumps. She stays inside her patch of
-  air.
-- She never skims in a round until she's steered down, whatever else the player does and whichever
-  edge she meets. A pointer that's below her counts as steering down.
+- In each tick she moves the way that she faces. She goes at least 6 mm, and no more than 25 mm across
+  or up, so she neither hovers nor jumps. She never flies past a side, the top or the bottom of her air.
+- She only skims if she's steered down. That's proved from the take-off until the first time that she is,
+  however briefly, and a pointer that's below her counts. That she pulls out of other dives after that
+  isn't proved.
 - However long a frame stalls, it counts for at most 25 ticks, which is about a tenth of a second. At
   ten frames a second or more, no time is lost or gained.
 - The tourists who are named as next are just those whose click comes soonest.
-- There's a ghost just for the last two seconds before each click, and it never lies. If the steering
-  stays as it is, the round takes exactly the pictures that the ghost foresaw, with the same place,
-  facing, wings and water, and so the same stars. That holds of any round, so also after going back.
-- A kept flight gives back each tick's bird and water as they were. In it, early or late names the
-  nearest tick within a second at which that tourist would have had three stars, and the earlier on a
-  tie. It says neither just when there's no such tick, or the click itself is one.
-- A practice starts three seconds before its click, with the bird and the water that the flight kept,
-  the same props and frames, and only that click or pair. Steered as the round was, tick for tick, it
-  gives the very same pictures.
-- Going back takes a round two seconds back, and stops short only at the start of its flight or at the
-  last click. It gives the very round that there was at that tick, with her and the water, so steered
-  as before she flies just as before. No picture is lost or changed, and no click comes twice. The kept
-  flight forgets the ticks that were given up, and no others.
+- There's a ghost just for the last two seconds before each click, and it never lies, even after going
+  back. If the steering stays as it is, the round takes exactly the pictures that the ghost foresaw,
+  with the same stars.
+- The record of a flight gives back her and the water as they were at each tick.
+- Early or late picks the nearest chance of three stars within a second of the click, and the earlier
+  on a tie. It says neither just when there was no chance, or the click itself was one. Finding which
+  moments were chances, and so whether "early" and "late" are the right way round, is only tested.
+- A practice starts three seconds before its click, with her and the water as they were recorded, the
+  same props and frames, and only that click or pair. Steered as the round was, tick for tick, it gives
+  the very same pictures.
+- Going back takes a round two seconds back, and stops short only at the take-off, the start of a
+  practice or the last click. She and the water are just as they were then, so steered as before she
+  flies as before. No picture is lost or changed, and no click comes twice. The record forgets the
+  stretch that was given up, and nothing else.
 
-**Proved,** of every handler and task on the page: only the game's loop moves a round on. It saves a
-score only once it has found a round to be over, and only a total that a round gave it. That this
-is the round that was just flown, and that a worse score never replaces a better, is only tested. The
-step that saves a score and replaces the last album is never taken in a practice, and nothing else
-saves a score. That nothing else changes an album is only tested. No note is sent to the speaker while
-Sound is off. Stet's claims about pages are experimental.
+**Proved,** of the page as a whole, though Stet's claims about pages are experimental:
+
+- Only the game's loop moves a round on.
+- A score is saved only once a round is over, and it's a round's total. That it's the round that was
+  just flown, and that a worse score never replaces a better, is only tested.
+- A practice never saves a score. That it leaves the last album alone is only tested.
+- No sound is started while Sound is off.
 
 **Only tested:**
 
-- The geometry that those proofs take as given: what's in a frame, where her outline is, where the
-  puddle ends, and whether a prop cuts a line. The stars are compared with a second way of judging, in
-  rules/photo.tests, over 80,000 pictures from the outings and more with props placed at random.
+- The geometry that those proofs take as given: what's in a frame, where her outline and its mirror
+  image are, where the puddle ends, and whether a prop cuts a line. The stars are compared with a
+  second way of judging, in rules/photo.tests, over 80,000 pictures from the outings and more with
+  props placed at random.
 - That her angle is the way that she faces, and that her wings stay between 60% and fully open.
 - That she turns as she's steered, and can't linger by flying in tiny circles.
 - That a side loops her back to level flight, and that a player who steers her down does skim. That
@@ -200,7 +206,7 @@ of a note.
 - A camera aims by sliding its frame and not by tilting, as an architect's does.
 
 **A limit:** the very rim of a patch isn't safe. Its dots are, but it's painted 8 cm beyond them, so
-with her middle on the paint, up to about 2% of pictures aren't perfect.
+with her middle on the paint, up to about 4% of pictures aren't perfect.
 
 ## The code
 
