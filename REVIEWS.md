@@ -50,3 +50,63 @@ These look deliberate, but each can cost a player something.
   Without the tap she pulls out at 0.6 m. Should the tap count as steering that dive?
 - **A double click on "Take off" at 844 by 390 turns the guides off,** or on, since the second click
   lands on Guides.
+
+## 2027-01-09, a second look, of 3cddf0f
+
+Two small bugs, both in what the page tells the player. I saw no wrong picture, wrong score or panic.
+The code is the same as in the review above, so its bug and its questions still stand.
+
+### What I tried
+
+I played the built page in Chromium, and kept to what that review doesn't mention.
+
+- The pixels of 13,280 viewfinder pictures, over all five outings, against their verdicts. None showed
+  her in a view that she was judged to be out of.
+- The explanations of 1,496 pictures, by the rules alone, for how much of her they say was in the sky.
+- Whether the ghost's stars can be read, at about 2,400 moments over three window sizes.
+- The closer look's zoom, leafing and wider view, and 20 randomly steered albums at 1366 by 768. None
+  scrolled.
+- The keyboard alone, other keyboard layouts, two fingers, dark mode, forced colors and a 24 px font.
+- The notes that reach the browser's audio. The beeps and the shutter came on time, and none with
+  Sound off.
+- Speed and memory. Lanterns ran at 53 frames a second or more with the processor slowed four times.
+  The heap stayed near 3 MB through 20 minutes of the game's time on the first screen.
+- 9,000 random holds of keys and the pointer, by the rules alone. She never glanced off an edge.
+
+I didn't try another browser, a real phone or a screen reader, or listen to the sound.
+
+### Bugs
+
+Places are in meters, across and up. Times are from the take-off.
+
+**1. "A little of her showed in the sky" is said when nearly all of her did.**
+
+- Input: in Lanterns, rest the pointer at (2, 3) from the take-off. Finish, and open picture 7.
+- The right answer: words that agree with the picture. She's in plain view in Kenji's sky, with 99% of
+  the points that she's judged by. The player reads this to learn how near she came.
+- What it did: it said "A little of her showed in the sky as well." The one star is right.
+- The album says it too, under picture 2 of First light with the pointer at (-2, 2), where it's 95%.
+  Of the 1,496 pictures, 62 had this sentence, and 28 of those had more than half of her in the sky.
+
+**2. A pair's names can hide the ghost's stars.**
+
+- Input: at 1366 by 768, with the guides on, rest the pointer at (3, 4) from the take-off in The
+  festival. That's just above Marisol and Kenji's shared patch. Watch from 18 s to their click at 20 s.
+- The right answer: "Marisol ☆☆☆" and "Kenji ★☆☆" can both be read. README.md says that the ghost "shows
+  the stars that the picture would earn, by name for a pair". It does say that a name is drawn over the
+  ghost, but not that this may cost its stars.
+- What it did: for the whole two seconds, "Marisol and Kenji" covered all of Kenji's line but a bit of
+  the K. The ghost was at (2.08, 4.90).
+- At 390 by 800 and 844 by 390, it's Marisol's line that's covered. I saw this only in The festival.
+
+### For the owner to decide
+
+Each of these can cost a picture, which going back can't undo.
+
+- **A click to come back to the window ends the pause.** In First light, leave the window at 5 s, and
+  then click the page outside the pause's box. She flies on at once, half a second before Marisol's
+  click, with no chance to choose "Back two seconds". Should a click outside resume? I sent the page a
+  blur event in place of really leaving.
+- **Pause ignores a second finger.** At 390 by 800, keep one finger on the stage and tap Pause with
+  another. She flies on. It works once the first finger is lifted.
+- **P doesn't pause with a Russian keyboard layout,** where that key types "з", though W still steers.
