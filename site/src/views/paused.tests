@@ -210,3 +210,38 @@ test "the pause's four buttons show whole, and so does the longest bar with Go i
   tab.click("Back two seconds")
   expect_fits(tab, ".bar", "button, .total, .film li", 17)
 }
+
+fn is_paused(tab: BrowserTab) -> Bool { tab.is_visible("Keep flying") }
+
+fn leave_the_window(tab: BrowserTab) {
+  tab.hide()
+  tab.show()
+}
+
+// What's outside the box is the dialog's backdrop, so the place is measured from the box's corner.
+fn click_outside(tab: BrowserTab) {
+  tab.point_at(css(".paused"), 40.0, -40.0)
+  tab.pointer_down()
+  tab.pointer_up()
+}
+
+test "a click to come back to the window doesn't end the pause" {
+  set_time_limit(120s)
+  tab = take_off(frame_rate: 10)
+  wait(5s)
+  leave_the_window(tab)
+  click_outside(tab)
+  wait(2s)
+  expect is_paused(tab) and tab.texts(css(".total")) == ["★ 0 of 18"]
+  tab.click("Back two seconds")
+  expect_held_at(tab, 4.3, 2.0, "2.5", "★ 0 of 18")
+
+  tab.click("Go")
+  wait(2s)
+  leave_the_window(tab)
+  click_outside(tab)
+  expect is_paused(tab)
+  tab.press("escape")
+  wait(1s)
+  expect not is_paused(tab) and tab.texts(css(".total")) == ["★ 3 of 18"]
+}
