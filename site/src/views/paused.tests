@@ -245,3 +245,78 @@ test "a click to come back to the window doesn't end the pause" {
   wait(1s)
   expect not is_paused(tab) and tab.texts(css(".total")) == ["★ 3 of 18"]
 }
+
+// What a player may do in a pause without choosing anything.
+type Fidget =
+  | click_outside
+  | double_click_outside
+  | right_click_outside
+  | tap_outside
+  | click_the_words
+  | drag_out_of_the_box
+  | leave_the_window
+  | press_other_keys
+
+fn Fidget.act(self, tab: BrowserTab) {
+  match self {
+    :click_outside => click_outside(tab)
+    :double_click_outside => {
+      tab.point_at(css(".paused"), -60.0, 40.0)
+      tab.double_click(css(".paused"))
+    }
+    :right_click_outside => {
+      tab.point_at(css(".paused"), 40.0, 300.0)
+      tab.right_click(css(".paused"))
+    }
+    :tap_outside => {
+      tab.finger_down(css(".paused"), 40.0, -40.0)
+      tab.finger_up()
+    }
+    :click_the_words => tab.click(css(".paused h2"))
+    :drag_out_of_the_box => {
+      tab.hover(css(".paused h2"))
+      tab.pointer_down()
+      tab.point_at(css(".paused"), 40.0, -40.0)
+      tab.pointer_up()
+    }
+    :leave_the_window => leave_the_window(tab)
+    :press_other_keys => for key in ["w", "left", "q", "backspace"] { tab.press(key) }
+  }
+}
+
+test "nothing but a choice ends a pause, even with the key that asked for it still down" {
+  set_time_limit(120s)
+  key = each("escape", "p", "enter")
+  tab = take_off(frame_rate: 10)
+  wait(1s)
+  tab.focus("Pause")
+  tab.key_down(key)
+  for fidget in Fidget.all {
+    fidget.act(tab)
+    tab.key_repeat(key)
+    wait(200ms)
+    expect is_paused(tab) and tab.texts(css(".countdown")) == ["4.5"]
+    expect tab.is_focused("Keep flying")
+  }
+}
+
+// Each choice is made with 4.5 s to go, and these are the countdowns half a second later.
+test "after a click outside, the keyboard still makes each of the five choices" {
+  set_time_limit(120s)
+  (keys, countdown) = each(
+    ("escape", "4.0"),
+    ("enter", "4.0"),
+    ("shift+tab enter", "5.5"),
+    ("shift+tab shift+tab space", "5.0"),
+    ("shift+tab shift+tab shift+tab enter", ""),
+  )
+
+  tab = take_off(frame_rate: 10)
+  wait(1s)
+  tab.press("p")
+  click_outside(tab)
+  expect is_paused(tab)
+  for key in keys.words() { tab.press(key) }
+  wait(500ms)
+  expect not is_paused(tab) and tab.texts(css(".countdown")).join("") == countdown
+}
