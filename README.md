@@ -27,6 +27,9 @@ keys or WASD point. P or Escape pauses, and so does leaving the window. A key th
 take-off, or when a pause ends, steers at once, but leaving the window lets go of them all. At those
 times the pointer is ignored until it moves.
 
+Only its four buttons and Escape end a pause. A click or a tap outside its box does nothing, and leaves
+the keyboard's focus where it was.
+
 A finger tightens on each shutter before it clicks. There are two ways to a perfect picture: pass just
 above the top of a frame, or hide behind something that the reflected light passes under. The guides
 mark those places with a patch in each tourist's color and with their name, and close a ring on her as

@@ -11,11 +11,13 @@ fn go_back_and_offer_go() {
 }
 
 pub view Paused() {
-  <dialog.Dialog
+  // A click that isn't on a button neither ends the pause nor takes the focus from its buttons.
+  <dialog.AlertDialog
     class="paused"
     aria-label="Paused"
     on.close={game.resume()}
     on.keydown={controls.press_in_dialog(event)}
+    on.mousedown={event.prevent_default()}
   >
     <h2>"Everyone holds still"</h2>
     <p>{game.staged.advice}</p>
@@ -28,5 +30,5 @@ pub view Paused() {
       <button on.click={go_back_and_offer_go()}>"Back two seconds"</button>
       <button class="primary" autofocus on.click={game.resume()}>"Keep flying"</button>
     </footer>
-  </dialog.Dialog>
+  </dialog.AlertDialog>
 }
