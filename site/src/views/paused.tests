@@ -1,4 +1,4 @@
-import test_tabs { BrowserTab, css, role, wait }
+import test_tabs { BrowserTab, css, open_tab, role, wait }
 
 import ../helpers {
   expect_fits, facing, finished, is_within_3_cm, on_stage, path_of, pictured_at, practice,
@@ -319,4 +319,37 @@ test "after a click outside, the keyboard still makes each of the five choices" 
   for key in keys.words() { tab.press(key) }
   wait(500ms)
   expect not is_paused(tab) and tab.texts(css(".countdown")).join("") == countdown
+}
+
+test "one Escape pauses with the mouse left on Pause, before Marisol has her picture" {
+  set_time_limit(120s)
+  tab = take_off(frame_rate: 10)
+  tab.resize(1366, 768)
+  wait(3s)
+  tab.click("Pause")
+  tab.press("enter")
+
+  // A browser notices by itself that the mouse is on Pause again, but a test's has to be told.
+  tab.hover("Pause")
+  wait(1200ms)
+  expect tab.texts(css(".countdown")) == ["1.3"] and tab.is_visible(role(:tooltip))
+  tab.press("escape")
+  wait(2s)
+  expect is_paused(tab) and tab.count(css(".film .stars")) == 0
+}
+
+test "one Escape pauses with the mouse left where it clicked Take off, on a phone held sideways" {
+  set_time_limit(120s)
+  tab = open_tab("/")
+  tab.set_frame_rate(10)
+  tab.resize(844, 390)
+  tab.click("Sound")
+  clicked = tab.bounding_box("Take off")
+  tab.click("Take off")
+  expect tab.bounding_box("Guides").overlaps(clicked)
+  wait(4200ms)
+  expect tab.is_visible(role(:tooltip))
+  tab.press("escape")
+  wait(2s)
+  expect is_paused(tab) and tab.count(css(".film .stars")) == 0
 }
