@@ -353,3 +353,49 @@ test "one Escape pauses with the mouse left where it clicked Take off, on a phon
   wait(2s)
   expect is_paused(tab) and tab.count(css(".film .stars")) == 0
 }
+
+// Every tool in the bar is tried, so one that's added later is too.
+test "wherever the mouse or the focus rests, the first Escape or P pauses, and Escape resumes" {
+  set_time_limit(180s)
+  is_practice = each(false, true)
+  tab = if is_practice { finished() } else { take_off(frame_rate: 10) }
+  if is_practice { practice(tab, 1) }
+  tab.set_frame_rate(2)
+  controls = List.filled_by(
+    tab.bounding_boxes(css(".tools button")).size,
+    i => css(".tools button:nth-child({i + 1})"),
+  )
+
+  var tooltips_seen = 0
+  for (is_mouse, key) in [(true, "escape"), (false, "escape"), (true, "p"), (false, "p")] {
+    for control in controls {
+      if tab.is_visible("Go") { tab.press_in("Go", "enter") }
+      tab.hover(css(".total"))
+      if is_mouse { tab.hover(control) } else { tab.focus(control) }
+      wait(1s)
+      tooltips_seen += tab.count(role(:tooltip))
+
+      tab.key_down(key)
+      for _ in 0..3 {
+        expect is_paused(tab)
+        wait(400ms)
+        tab.key_repeat(key)
+      }
+
+      tab.key_up(key)
+      expect is_paused(tab)
+      tab.key_down("escape")
+      for _ in 0..3 {
+        expect not is_paused(tab)
+        wait(400ms)
+        tab.key_repeat("escape")
+      }
+
+      tab.key_up("escape")
+      tab.press("p")
+      tab.press_in("Start over", "enter")
+    }
+  }
+
+  expect tooltips_seen == 4 * controls.size
+}
