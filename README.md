@@ -23,9 +23,9 @@ seconds ago.
 ## How to play
 
 Choose an outing and take off. She flies toward the pointer or your finger, or the way that the arrow
-keys or WASD point. P or Escape pauses, and so does leaving the window. A key that's still held at a
-take-off, or when a pause ends, steers at once, but leaving the window lets go of them all. At those
-times the pointer is ignored until it moves.
+keys or WASD point. P or Escape pauses at the first press, wherever the mouse and the focus are, and so
+does leaving the window. A key that's still held at a take-off, or when a pause ends, steers at once,
+but leaving the window lets go of them all. At those times the pointer is ignored until it moves.
 
 Only its four buttons and Escape end a pause. A click or a tap outside its box does nothing, and leaves
 the keyboard's focus where it was.

@@ -1,3 +1,4 @@
+import browser
 import widgets/tooltips
 
 import ./art/bird
@@ -36,15 +37,17 @@ claim never uses Round.advance except [game.fly]
 // Every sound goes by way of the one function that minds the Sound button.
 claim never uses Speaker.play except [sound.tone]
 
-fn press(event: KeyEvent) {
-  if controls.is_browser_shortcut(event) { return }
-
-  if game.phase == :flying and event.key is "Escape" | "p" | "P" and not event.repeat {
-    event.prevent_default()
-    game.pause()
-  } else {
-    controls.press(event)
-  }
+// A tooltip keeps Escape from the page's own handlers, so this hears a key before anything else
+// can.
+fn listen_for_pause_keys() {
+  window.on_keydown(event => {
+    is_shortcut = event.ctrl_key or event.meta_key or event.alt_key
+    is_pause_key = event.key is "Escape" | "p" | "P" and not is_shortcut and not event.repeat
+    if is_pause_key and game.phase == :flying {
+      event.prevent_default()
+      game.pause()
+    }
+  }, capture: true)
 }
 
 view Page() {
@@ -53,7 +56,8 @@ view Page() {
 
   <main
     class="game light at-{@lit_as.name}"
-    on.keydown={press(event)}
+    on.mount={listen_for_pause_keys()}
+    on.keydown={controls.press(event)}
     on.keyup={controls.release(event)}
   >
     <svg class="drawings" aria-hidden="true">

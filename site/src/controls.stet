@@ -22,10 +22,10 @@ pub fn steering() -> Steering {
   :push(push)
 }
 
-pub fn is_browser_shortcut(event: KeyEvent) -> Bool { event.ctrl or event.meta or event.alt }
+fn is_browser_shortcut(event: KeyEvent) -> Bool { event.ctrl or event.meta or event.alt }
 
 pub fn press(event: KeyEvent) {
-  if push_of(event.code) is none { return }
+  if push_of(event.code) is none or is_browser_shortcut(event) { return }
   event.prevent_default()
   @held_keys.add(event.code)
   @pointer = none
