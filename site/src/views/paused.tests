@@ -1,4 +1,4 @@
-import test_tabs { BrowserTab, css, open_tab, role, wait }
+import test_tabs { BrowserTab, css, open_blank_tab, open_tab, role, wait }
 
 import ../helpers {
   expect_fits, facing, finished, is_within_3_cm, on_stage, path_of, pictured_at, practice,
@@ -398,4 +398,34 @@ test "wherever the mouse or the focus rests, the first Escape or P pauses, and E
   }
 
   expect tooltips_seen == 4 * controls.size
+}
+
+fn take_off_on_a_phone(width: Int, height: Int) -> BrowserTab {
+  tab = open_blank_tab()
+  tab.add_touch_screen()
+  tab.resize(width, height)
+  tab.visit("/")
+  tab.set_frame_rate(10)
+  tab.tap("Sound")
+  tab.tap("Take off")
+  tab
+}
+
+test "a second finger pauses while the first is steering" {
+  set_time_limit(120s)
+  (width, height) = each((390, 800), (844, 390))
+  tab = take_off_on_a_phone(width, height)
+  wait(1s)
+  tab.finger_down(css(".action"), 600.0, 250.0)
+  wait(2s)
+  tab.finger_down("Pause", 20.0, 20.0, finger: 2)
+  tab.finger_up(finger: 2)
+  expect is_paused(tab)
+  tab.finger_up()
+  wait(5s)
+  expect is_paused(tab) and tab.count(css(".film .stars")) == 0
+  tab.tap("Keep flying")
+  expect not is_paused(tab) and tab.texts(css(".countdown")) == ["2.5"]
+  wait(1s)
+  expect tab.texts(css(".countdown")) == ["1.5"]
 }
