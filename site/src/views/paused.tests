@@ -429,3 +429,53 @@ test "a second finger pauses while the first is steering" {
   wait(1s)
   expect tab.texts(css(".countdown")) == ["1.5"]
 }
+
+// The first finger steers, and the second is on Pause.
+type Touch = steer | slide | let_go | touch_pause | lift_from_pause | press_p
+
+const ways_to_pause: List<List<Touch>> = [
+  [:steer, :touch_pause, :lift_from_pause, :let_go],
+  [:steer, :touch_pause, :let_go, :lift_from_pause],
+  [:steer, :touch_pause, :lift_from_pause, :slide, :let_go],
+  [:touch_pause, :lift_from_pause],
+  [:steer, :press_p, :let_go],
+]
+
+// No time passes while a finger is down, so she's never steered.
+test "a touch on Pause pauses, and fingers that were down before a pause do nothing more" {
+  set_time_limit(180s)
+
+  // In the last of these windows, one of the pause's buttons comes up under the finger on Pause.
+  (width, height) = each((390, 800), (844, 390), (480, 270))
+  tab = take_off_on_a_phone(width, height)
+  wait(1s)
+  tab.press("p")
+  (stage, buttons) = (tab.bounding_box(css(".action")), tab.bounding_boxes(css(".paused button")))
+  tab.press("escape")
+
+  // The first finger is where the pause's first button will be.
+  scale = 1200.0 / stage.width
+  x = (buttons[0].x + buttons[0].width - 10.0 - stage.x) * scale
+  y = (buttons[0].y + 10.0 - stage.y) * scale
+  for touches in ways_to_pause {
+    for touch in touches {
+      match touch {
+        :steer => tab.finger_down(css(".action"), x, y)
+        :slide => tab.finger_move(css(".paused"), 100.0, -20.0)
+        :let_go => tab.finger_up()
+        :touch_pause => tab.finger_down("Pause", 20.0, 10.0, finger: 2)
+        :lift_from_pause => tab.finger_up(finger: 2)
+        :press_p => tab.press("p")
+      }
+    }
+
+    countdown = tab.texts(css(".countdown"))
+    wait(1s)
+    expect is_paused(tab) and tab.texts(css(".countdown")) == countdown
+    tab.tap("Keep flying")
+    wait(400ms)
+    expect not is_paused(tab) and swallow_at(tab).y.is_near(2.0, 0.01)
+  }
+
+  expect tab.texts(css(".countdown")) == ["2.5"]
+}
