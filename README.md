@@ -27,8 +27,9 @@ keys or WASD point. P or Escape pauses at the first press, wherever the mouse an
 does leaving the window. A key that's still held at a take-off, or when a pause ends, steers at once,
 but leaving the window lets go of them all. At those times the pointer is ignored until it moves.
 
-Only its four buttons and Escape end a pause. A click or a tap outside its box does nothing, and leaves
-the keyboard's focus where it was.
+A touch on Pause pauses at once, even while another finger is steering. Only its four buttons and Escape
+end a pause. A click or a tap outside its box does nothing, and leaves the keyboard's focus where it
+was. Nor does a finger that was down already do anything in the pause, whether it slides or lifts.
 
 A finger tightens on each shutter before it clicks. There are two ways to a perfect picture: pass just
 above the top of a frame, or hide behind something that the reflected light passes under. The guides

@@ -73,6 +73,8 @@ view Tools() {
         data-tip="Pause"
         data-tip-keys="P"
         on.click={game.pause()}
+        // A tap sends no click while another finger is down, so the touch itself pauses.
+        on.touchstart.prevent={game.pause()}
       >
         <Icon name={icons.pause}/>
       </button>

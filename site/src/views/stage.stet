@@ -18,6 +18,9 @@ const view_box = "0 0 {spectator.width} {spectator.height}"
 const water = puddle_outline(spectator)
 
 fn follow(event: PointerEvent) {
+  // A finger that was down before the pause still reaches the stage.
+  if game.phase == :paused { return }
+
   scale = spectator.width / event.width
   controls.point_at(spectator.point_at(Pixel { x: event.x * scale, y: event.y * scale }, 0.0))
 }
@@ -67,6 +70,8 @@ view Action() {
     aria-label="The square"
     on.pointerdown={follow(event)}
     on.pointermove={follow(event)}
+    // Otherwise a finger that's lifted would click whatever had come up under it.
+    on.touchstart={event.prevent_default()}
   >
     // This catches the pointer wherever the scenery spills over.
     <rect x="-2000" y="-2000" width="5200" height="4800" fill="transparent"/>
