@@ -163,3 +163,27 @@ test "from under a patch's name, its stars keep clear of the name" {
 
   expect under_the_name >= 5
 }
+
+test "a pair's stars and names can all be read, twenty seconds into a round" {
+  set_time_limit(180s)
+  tab = take_off(outing: "The festival", frame_rate: 10)
+  (width, height) = each((1366, 768), (390, 800), (844, 390))
+  tab.resize(width, height)
+  tab.point_at(css(".action"), 855.0, 224.5)
+  wait(18100ms)
+  for _ in 0..4 {
+    expect is_within_3_cm(on_stage(tab, the_ghost), 2.08, 4.9)
+    expect says(tab) == ["Marisol ☆☆☆", "Kenji ★☆☆"]
+    expect tab.texts(css(".names.next")) == ["Marisol and Kenji"]
+    words = tab.bounding_boxes(css(".forecast text, .names.next"))
+    expect words.all(line => words.count(other => other.overlaps(line)) == 1)
+    wait(600ms)
+  }
+
+  wait(10s)
+  expect tab.texts(css(".print .stars"))[5..7] == ["☆☆☆", "★☆☆"]
+  for (number, tourist) in [(6, Tourist.marisol), (7, Tourist.kenji)] {
+    pictured = pictured_at(tab, ".prints li:nth-child({number})", :evening, tourist)
+    expect is_within_3_cm(pictured, 2.08, 4.9)
+  }
+}
