@@ -67,8 +67,11 @@ faint path to it. It's where she'll be at the click, facing as she will, if the 
 and it follows new steering at once. A pause drops the pointer, so the ghost does too. It shows the
 stars that the picture would earn, by name for a pair, and gets a gold disc when all are three. It says
 "Ripples" if the water will be rippled, even by a skim that's still to come. It's never in a viewfinder
-or a picture. A patch's name is drawn over it, and when it's just under that name its stars go below it.
-The guides also draw a line over the puddle, below which she skims.
+or a picture. The guides also draw a line over the puddle, below which she skims.
+
+A patch's name is drawn over the ghost. The ghost's words go above it, below it or beside it, wherever
+they're nearest and clear of the names that show. While there's a ghost, the last picture's words give
+way if they'd cover its words or the next click's names. She herself is drawn over both as she passes.
 
 ### Early or late
 
@@ -101,7 +104,8 @@ when a click is in the way.
 
 The pause closes, and she's held until "Go", just as in a practice. You can pause while she's held and
 go back again, as often as you like, with the guides on or off. In a round, "Start over" still begins at
-once. Fingers, beeps and the ghost follow the countdown.
+once. Fingers, beeps and the ghost follow the countdown. No picture's words show on the stage while
+she's held, though the bar still has its stars.
 
 The stretch that you gave up is forgotten, so early or late and "Practice this shot" go by what you flew
 in its place. The round still shows its total, and can set a best score. The pause's four buttons show

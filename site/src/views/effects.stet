@@ -3,16 +3,21 @@ import math { tau }
 
 import ../art/projection { coordinates, line_through }
 import ../game
+import ../rules/camera { Pixel }
 import ../rules/photo { Photo, most_stars }
 import ../rules/space { Point }
 import ../rules/wake { Splash, splash_ticks }
 import ../words
+import ./lettering { Area, room_for }
 import ./spectator { spectator }
 import ./stars { star_text }
 
 const widest_ring = 4.5
 const ring_points = 32
 const award_ticks = 340
+
+// The size that effects.css gives a picture's words.
+const award_size = 27.0
 
 // The trail is three lines of different lengths, one over another, so that it fades toward its end.
 pub view Trail() {
@@ -44,31 +49,37 @@ pub view Rings() {
   }
 }
 
-pub view Awards() {
+pub view Awards(keep_clear: [Area]) {
   for i, photo in game.round.album key i {
     age = F64(game.round.tick - game.round.plan.clicks[i].tick) / F64(award_ticks)
     if age >= 1.0 { continue }
 
     // Two pictures from one instant get a line each.
     row = game.round.album[..i].count(earlier => earlier.bird == photo.bird)
-    <Award photo={photo} age={age} row={row}/>
+    <Award photo={photo} age={age} row={row} keep_clear={keep_clear}/>
   }
 }
 
 // It rises from where she was at the click, and is gone when its age reaches 1.
-view Award(photo: Photo, age: F64, row: Int) {
-  live place = Point {
+view Award(photo: Photo, age: F64, row: Int, keep_clear: [Area]) {
+  said = "{star_text(photo.stars())} {words.verdict(photo)}"
+  start = spectator.project(Point {
     x: photo.bird.position.x.clamp(-5.0, 5.0),
     y: min(photo.bird.position.y, 5.0),
-  }
+  })
+
+  rise = 40.0 + 32.0 * F64(row) + 24.0 * age
+  room = room_for([said], award_size, Pixel { ..start, y: start.y - rise })
+
+  if keep_clear.any(area => area.overlaps(room)) { return }
 
   <text
     class="award"
     class.best={photo.stars() == most_stars}
-    transform="translate({coordinates(spectator.project(@place))})"
-    y={(-40.0 - 32.0 * F64(row) - 24.0 * age).to_fixed(1)}
+    transform="translate({coordinates(start)})"
+    y={(-rise).to_fixed(1)}
     opacity={min(1.0, 3.0 - 3.0 * age).to_fixed(2)}
   >
-    "{star_text(photo.stars())} {words.verdict(photo)}"
+    {said}
   </text>
 }

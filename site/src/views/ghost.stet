@@ -3,36 +3,47 @@ import ../art/bird { BirdOutline }
 import ../art/projection { coordinates, line_through }
 import ../controls
 import ../game
+import ../rules/camera { Pixel }
 import ../rules/ghost { foresee }
 import ../rules/photo { Photo, most_stars }
 import ../rules/space { Point }
+import ./lettering { Area, beside, descent, line_height }
 import ./spectator { spectator }
 import ./stars { star_text }
 
 // Her path is drawn through every few ticks, which looks as smooth as through all of them.
 const ticks_between_points = 6
 
-// `name_at` is where the name hangs from, on the patch for this click.
-pub view Ghost(name_at: Point?) {
-  ghost = foresee(game.round, controls.steering()) else return
+// The sizes that ghost.css gives its words on a small stage, where they're largest.
+const letter_size = 32.0
+const perfect_letter_size = 38.0
+
+// Its words keep this far from its middle, which clears the gold disc.
+const ghost_radius = 34.0
+
+live foreseen = foresee(game.round, controls.steering())
+
+// What the ghost says, and where. Smaller words keep to the side of their room that's nearest it.
+pub data Forecast { lines: List<Text>, room: Area, is_below: Bool }
+
+pub fn forecast_clear_of(names: [Area]) -> Forecast? { forecast((try @foreseen).photos, names) }
+
+pub view Ghost(forecast: Forecast) {
+  ghost = @foreseen else return
 
   bird = ghost.photos[0].bird
-  is_perfect = ghost.photos.all(photo => photo.stars() == most_stars)
 
-  <g class="foreseen" class.all-three={is_perfect}>
+  <g class="foreseen" class.all-three={is_perfect(ghost.photos)}>
     <path class="way" d={line_through(spectator, thinned(ghost.path))}/>
-    if is_perfect {
+    if is_perfect(ghost.photos) {
       <circle class="glow" transform={moved_to(bird.position)} r="33"/>
     }
     <BirdOutline camera={spectator} pose={bird}/>
-    <Forecast
-      lines={forecast(ghost.photos)}
-      bird={bird.position}
-      is_pair={ghost.photos.size > 1}
-      name_at={name_at}
-    />
+    <Words forecast={forecast}/>
   </g>
 }
+
+fn is_perfect(photos: [Photo]) -> Bool { photos.all(photo => photo.stars() == most_stars) }
 
 fn moved_to(place: Point) -> Text { "translate({coordinates(spectator.project(place))})" }
 
@@ -41,31 +52,34 @@ fn thinned(path: [Point]) -> List<Point> {
   [path[0]] + path.chunks(ticks_between_points).list().map(stretch => stretch[stretch.size - 1])
 }
 
-// The words go above the ghost, unless they'd run off the top or into a patch's name.
-view Forecast(lines: [Text], bird: Point, is_pair: Bool, name_at: Point?) {
-  live is_under_name =
-    name_at is some(name) and (name.x - bird.x).abs() < 1.4 and 0.35 < name.y - bird.y < 1.4
-  live is_below = @is_under_name or bird.y > if is_pair { 1.5 } else { 4.6 }
-  live farthest = if is_pair { 5.2 } else { 6.0 }
-  live place = Point {
-    x: bird.x.clamp(-@farthest, @farthest),
-    y: bird.y + if @is_below { -0.42 } else { 0.42 },
+view Words(forecast: Forecast) {
+  Forecast { lines, room, is_below } = forecast
+  place = Pixel {
+    x: (room.left + room.right) / 2.0,
+    y: if is_below { room.top } else { room.bottom },
   }
 
-  <g class="forecast" transform={moved_to(@place)}>
+  <g class="forecast" transform="translate({coordinates(place)})">
     for i, line in lines key i {
-      row = if @is_below { i + 1 } else { i + 1 - lines.size }
-      <text y="{(1.1 * F64(row) - 0.2).to_fixed(1)}em">{line}</text>
+      row = if is_below { i + 1 } else { i + 1 - lines.size }
+      <text y="{(line_height * F64(row) - descent).to_fixed(2)}em">{line}</text>
     }
   </g>
 }
 
-fn forecast(photos: [Photo]) -> List<Text> {
+fn forecast(photos: [Photo], names: [Area]) -> Forecast {
+  is_pair = photos.size > 1
   var lines = photos.map(photo => {
     stars = star_text(photo.stars())
-    if photos.size > 1 { "{photo.tourist.title} {stars}" } else { stars }
+    if is_pair { "{photo.tourist.title} {stars}" } else { stars }
   })
 
   if photos[0].is_rippled { lines.push("Ripples") }
-  lines
+
+  bird = photos[0].bird.position
+  middle = spectator.project(bird)
+  size = if is_perfect(photos) { perfect_letter_size } else { letter_size }
+  prefers_below = bird.y > if is_pair { 1.5 } else { 4.6 }
+  room = beside(Area.around(middle, ghost_radius), lines, size, prefers_below, names)
+  Forecast { lines, room, is_below: room.top > middle.y }
 }

@@ -28,7 +28,7 @@ text {
   text-anchor: middle;
 }
 
-/* A small stage needs larger names. */
+/* A small stage needs larger names. guides.stet leaves room for this size. */
 @media (width < 60rem) {
   text { font-size: 28px; stroke-width: 7 }
 }

@@ -1,6 +1,7 @@
 // The aids that are drawn over the stage, which a player can turn off.
 import ../art/projection { coordinates, line_through }
 import ../game
+import ../rules/camera { Pixel }
 import ../rules/photo { Photo, most_stars }
 import ../rules/plan { Plan }
 import ../rules/puddle
@@ -9,11 +10,15 @@ import ../rules/space { Point }
 import ../rules/swallow { reach, skim_height }
 import ../rules/sweet_spots { shared_spots }
 import ../rules/tourists { Tourist }
-import ./ghost { Ghost }
+import ./ghost { Ghost, forecast_clear_of }
+import ./lettering { Area, room_for }
 import ./spectator { spectator }
 
 // The ring starts to close on her this many seconds before a click.
 const ring_seconds = 2.0
+
+// The size that guides.css gives a name on a small stage, where it's largest.
+const name_size = 28.0
 
 // The places that serve one tourist, or all of those who click together.
 data Patch { tourists: List<Tourist>, path: Text, top: Point? }
@@ -21,18 +26,25 @@ data Patch { tourists: List<Tourist>, path: Text, top: Point? }
 // The highest is drawn first, so that the top of each, where its name goes, isn't under another.
 fn patches_of(plan: Plan) -> List<Patch> {
   owners = Tourist.all.map(tourist => List.filled(1, tourist)) + plan.companies()
-  patches = owners.map(tourists => {
+  unsorted = owners.map(tourists => {
     spots = shared_spots(plan, tourists)
     Patch { tourists, path: dots(spots), top: label_place(spots) }
   })
 
-  patches.sorted_by(patch => -(patch.top?.y else 0.0))
+  unsorted.sorted_by(patch => -(patch.top?.y else 0.0))
 }
 
-pub view Guides() {
-  live patches = patches_of(game.plan)
-  live emphases = @patches.map(patch => emphasis_of(patch.tourists))
+live patches = patches_of(game.plan)
+live emphases = @patches.map(patch => emphasis_of(patch.tourists))
 
+// In a round, only the names for the next two clicks show.
+live next_names = rooms_for_names(@patches, game.next_up)
+live forecast = forecast_clear_of(@next_names + rooms_for_names(@patches, game.up_afterward))
+
+// What nothing else may cover while there's a ghost.
+pub live to_be_read = @forecast.map(shown => @next_names + [shown.room]) else []
+
+pub view Guides() {
   <SkimLine/>
   for i, patch in @patches key i { <SweetSpots patch={patch} emphasis={@emphases[i]}/> }
   for tourist in Tourist.all {
@@ -44,7 +56,7 @@ pub view Guides() {
     </g>
   }
 
-  <Ghost name_at={@patches.first_where(patch => patch.tourists == game.next_up)?.top}/>
+  if @forecast is some(forecast) { <Ghost forecast={forecast}/> }
 
   // The names come last, so that neither a patch nor the ghost covers one.
   for i, patch in @patches key i { <Names patch={patch} emphasis={@emphases[i]}/> }
@@ -83,14 +95,26 @@ view SweetSpots(patch: Patch, emphasis: Emphasis) {
   </g>
 }
 
+// How far below its top a patch's names are written, in their letters' size. Two names would hide a
+// small patch, so they go above it.
+fn Patch.names_drop(self) -> F64 {
+  if @tourists.size > 1 { -0.8 } else { 0.9 }
+}
+
+fn rooms_for_names(patches: [Patch], tourists: [Tourist]) -> List<Area> {
+  patch = patches.first_where(patch => patch.tourists == tourists) else return []
+  top = spectator.project(patch.top else return [])
+  names = tourists.map(tourist => tourist.title).join(" and ")
+  [room_for([names], name_size, Pixel { ..top, y: top.y + patch.names_drop() * name_size })]
+}
+
 view Names(patch: Patch, emphasis: Emphasis) {
   top = patch.top else return
 
-  // Two names would hide a small patch, so they go above it.
   <text
     class="names {emphasis.name}"
     transform="translate({coordinates(spectator.project(top))})"
-    y={if patch.tourists.size > 1 { "-0.8em" } else { "0.9em" }}
+    y="{patch.names_drop()}em"
   >
     for i, tourist in patch.tourists key i {
       if i > 0 { " and " }
