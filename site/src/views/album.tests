@@ -1,8 +1,8 @@
 import test_tabs { BrowserTab, css, role, wait }
 
 import ../helpers {
-  album_words, circling, is_chosen, expect_shows, finished, finished_with_a_dive,
-  pictures_with_a_dive, place_of, take_off,
+  album_words, circling, is_chosen, expect_shows, finished, finished_with_a_dive, is_within_3_cm,
+  pictured_at, pictures_with_a_dive, place_of, take_off,
 }
 
 with test_tabs
@@ -192,4 +192,43 @@ test "at 1366 by 768 every album shows whole, and wherever one scrolls it says s
     expect not has_more_below(tab) and not says_there_is_more(tab)
     tab.scroll_by(css(".sheet"), 0.0, -3000.0)
   }
+}
+
+// Plays a whole outing with the pointer resting at a place that's given in meters.
+fn finished_circling(outing: Outing, x: F64, y: F64) -> BrowserTab {
+  tab = take_off(outing: outing.title, frame_rate: 10)
+  tab.point_at(css(".action"), 600.0 + 85.0 * x, 250.0 + 85.0 * (3.7 - y))
+  wait(40s)
+  tab
+}
+
+fn expect_one_star_at(tab: BrowserTab, outing: Outing, number: Int, x: F64, y: F64) {
+  tourist = outing.plan().clicks[number - 1].tourist
+  expect is_within_3_cm(pictured_at(tab, ".prints li:nth-child({number})", outing, tourist), x, y)
+  expect tab.texts(css(".print .stars"))[number - 1] == "★☆☆"
+}
+
+test "a closer look says that most of her was in the sky, when nearly all of her was" {
+  set_time_limit(120s)
+  tab = finished_circling(:dusk, 2.0, 3.0)
+  expect_one_star_at(tab, :dusk, 7, 1.63, 2.98)
+  expect tab.texts(css(".score")) == ["★ 10 of 36"]
+  tab.click("Open picture 7")
+  expect tab.texts(css(".why")) == ["Most of her showed in the sky as well. She was 0.2 s early."]
+}
+
+test "the album says how much of her was in the sky, and still shows whole" {
+  set_time_limit(120s)
+  (pointer_x, number, x, y, portion) = each(
+    (-2.0, 2, -2.57, 3.22, "Most"),
+    (-2.0, 4, -1.69, 3.37, "A little"),
+    (-1.0, 2, -0.83, 3.45, "About half"),
+  )
+
+  tab = finished_circling(:dawn, pointer_x, 2.0)
+  expect_one_star_at(tab, :dawn, number, x, y)
+  expect tab.texts(css(".caption small"))[number - 1]
+    == "{portion} of her showed in the sky as well."
+  tab.resize(1366, 768)
+  expect not has_more_below(tab) and not tab.overflows_horizontally(css(".sheet, .caption"))
 }
