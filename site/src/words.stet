@@ -17,6 +17,20 @@ pub fn verdict(photo: Photo) -> Text {
 }
 
 pub fn explanation(photo: Photo) -> Text {
+  spec bird = photo.bird.landmarks()
+  spec in_sky = bird.count(point => photo.shows_directly(point))
+  spec is_seen_twice = in_sky > 0 and (any point in bird { photo.reflects(point) })
+
+  // It says that she was in the sky as well just when she was, and how much of her.
+  claim (result == "A little of her showed in the sky as well.")
+    == (is_seen_twice and 3 * in_sky < bird.size)
+  claim (result == "About half of her showed in the sky as well.")
+    == (is_seen_twice and bird.size <= 3 * in_sky <= 2 * bird.size)
+  claim (result == "Most of her showed in the sky as well.")
+    == (is_seen_twice and 2 * bird.size < 3 * in_sky and in_sky < bird.size)
+  claim (result == "She showed in the sky as well as the water.")
+    == (is_seen_twice and in_sky == bird.size)
+
   match (photo.water(), photo.sky()) {
     (:absent(why), _) => why_missing("her reflection", why)
     (_, :whole) => "She showed in the sky as well as the water."

@@ -100,11 +100,11 @@ pub fn Photo.stars(self) -> Int {
   @grade().stars
 }
 
-spec fn Photo.shows_directly(self, point: Point) -> Bool {
+pub spec fn Photo.shows_directly(self, point: Point) -> Bool {
   @camera().frames(point) and is_clear(@props, @tourist.lens(), point)
 }
 
-spec fn Photo.reflects(self, point: Point) -> Bool {
+pub spec fn Photo.reflects(self, point: Point) -> Bool {
   water = bounce(@tourist.lens(), point)
   @camera().frames(point.mirrored())
     and puddle.is_below(water)
