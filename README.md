@@ -46,6 +46,10 @@ plays.
 | ★☆☆ | Only a feather is in the water, or she's in the sky as well. |
 | ☆☆☆ | None of her is in the water. |
 
+When she's in the water and partly in the sky, the picture's words go by the share of the points that
+she's judged by that are in the sky. It's "a little" of her below a third, "most" above two thirds, and
+otherwise "about half".
+
 Flying lower than half a meter over the puddle ripples it for everyone, until two and a half seconds
 after she climbs away. She only skims if you steer her down. She pulls out of any other dive, such as
 when you turn her back while she's high and let go halfway round.

@@ -34,11 +34,18 @@ pub fn explanation(photo: Photo) -> Text {
   match (photo.water(), photo.sky()) {
     (:absent(why), _) => why_missing("her reflection", why)
     (_, :whole) => "She showed in the sky as well as the water."
-    (_, :partly(_)) => "A little of her showed in the sky as well."
+    (_, :partly(_)) => partly_in_the_sky(photo)
     (:partly(why), _) => why_missing("part of her reflection", why)
     (_, :absent(:behind(prop))) => "She hid behind the {prop.name}, and the water gave her away."
     (_, :absent(_)) => "She passed above the frame, and the water caught her."
   }
+}
+
+fn partly_in_the_sky(photo: Photo) -> Text {
+  (in_sky, points) = (photo.points_in_sky(), photo.bird.landmarks().size)
+  if 3 * in_sky < points { return "A little of her showed in the sky as well." }
+  if 3 * in_sky <= 2 * points { return "About half of her showed in the sky as well." }
+  "Most of her showed in the sky as well."
 }
 
 fn why_missing(what: Str, why: Hindrance) -> Text {

@@ -26,6 +26,22 @@ test "each kind of picture is explained" {
   expect said(2.0, is_rippled: true) == "Ripples: She skimmed the puddle, and it hadn't calmed."
 }
 
+// She's judged by 123 points, so 41 are just a third of her, and 82 two thirds.
+test "a third of her and two thirds of her are both about half" {
+  (points, portion) = each((40, "A little"), (41, "About half"), (82, "About half"), (83, "Most"))
+
+  // She turns as she climbs out of Kenji's frame.
+  climb = List.filled_by(700, step => {
+    bird = Pose { position: Point { x: 1.0, y: 2.9 + F64(step) / 1000.0 }, angle: F64(step) }
+    Photo { tourist: :kenji, framing: :wide, props: [], bird, is_rippled: false }
+  })
+
+  photo =
+    climb.first_where(photo => photo.points_in_sky() == points) else panic("none has that many")
+  expect photo.bird.landmarks().size == 123
+  expect explanation(photo) == "{portion} of her showed in the sky as well."
+}
+
 expect review(1, 6) == "1 of 6 has her only in the reflection."
 expect review(5, 6) == "5 of 6 have her only in the reflection."
 expect review(0, 6).starts_with("None") and review(6, 6).starts_with("Not one of them saw")

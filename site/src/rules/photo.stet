@@ -45,6 +45,14 @@ pub fn Photo.sky(self) -> Showing {
   showing(@bird.landmarks().map(point => direct_hindrance(camera, @props, point)))
 }
 
+// How many of the points that she's judged by are in the sky.
+pub fn Photo.points_in_sky(self) -> Int {
+  claim result == @bird.landmarks().count(point => @shows_directly(point))
+
+  camera = @camera()
+  @bird.landmarks().count(point => direct_hindrance(camera, @props, point) is none)
+}
+
 pub fn Photo.water(self) -> Showing {
   claim (result is :whole) == (every point in @bird.landmarks() { @reflects(point) })
   claim (result is :absent(_)) == (every point in @bird.landmarks() { not @reflects(point) })

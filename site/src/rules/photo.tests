@@ -169,6 +169,7 @@ test "in every outing, the stars agree with a second way of judging" {
     for tourist in Tourist.all {
       photo = plan.photo(tourist, bird, false)
       expect photo.stars() == model_stars(photo)
+      expect photo.points_in_sky() == model_outline(bird).count(((x, y)) => model_sees(photo, x, y))
       given.add(photo.stars())
     }
   }
