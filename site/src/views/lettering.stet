@@ -61,7 +61,13 @@ fn width_of(line: Str) -> F64 {
 
 // The nearest room to `subject` for these lines that's on the stage, and covers neither it nor the
 // others. It's straight above or below, unless there's a nearer place at one side.
-pub fn beside(subject: Area, lines: [Text], size: F64, prefers_below: Bool, others: [Area]) -> Area {
+pub fn beside(
+  subject: Area,
+  lines: [Text],
+  size: F64,
+  prefers_below: Bool,
+  others: [Area],
+) -> Area {
   words = room_for(lines, size, Pixel { x: 0.0, y: 0.0 }).centered_on(subject)
   in_the_way = [subject] + others
   below = in_the_way.map(area => words.moved(0.0, area.bottom + gap - words.top))
@@ -69,8 +75,8 @@ pub fn beside(subject: Area, lines: [Text], size: F64, prefers_below: Bool, othe
   left = in_the_way.map(area => words.moved(area.left - gap - words.right, 0.0))
   right = in_the_way.map(area => words.moved(area.right + gap - words.left, 0.0))
   places = (if prefers_below { below + above } else { above + below }) + left + right
-  places
-    .filter(place => place.is_on_stage() and not in_the_way.any(area => area.overlaps(place)))
-    .min_by(place => place.distance_to(subject).round())
-    else panic("the names never fill the stage")
+  clear =
+    places.filter(place => place.is_on_stage() and not in_the_way.any(area => area.overlaps(place)))
+
+  clear.min_by(place => place.distance_to(subject).round()) else panic("names never fill the stage")
 }
