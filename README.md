@@ -13,13 +13,6 @@ been tried in Chromium.
     stet prove
     stet release        # writes the site to site/dist
 
-## An open question
-
-Should "Back two seconds" undo a picture? Its ticket doesn't say, and none of its cases goes back over
-a click. Undoing one would break a rule that always holds here: each click adds exactly one picture to
-the album, and earlier pictures never change. So it stops at the last click, if that was less than two
-seconds ago.
-
 ## How to play
 
 Choose an outing and take off. She flies toward the pointer or your finger, or the way that the arrow
@@ -217,8 +210,13 @@ of a note.
   tourists aren't obstructions either, and are outside each other's frames.
 - A camera aims by sliding its frame and not by tilting, as an architect's does.
 
-**A limit:** the very rim of a patch isn't safe. Its dots are, but it's painted 8 cm beyond them, so
-with her middle on the paint, up to about 4% of pictures aren't perfect.
+**Limits:**
+
+- The very rim of a patch isn't safe. Its dots are, but it's painted 8 cm beyond them, so with her
+  middle on the paint, up to about 4% of pictures aren't perfect.
+- A round counts only once its album opens, even if every picture has been taken.
+- The briefest tap of Down counts as steering her down until she has pulled out.
+- P goes by its letter, so some keyboard layouts have only Escape.
 
 ## The code
 
