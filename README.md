@@ -112,8 +112,8 @@ without scrolling at the same three sizes.
 
 The game moves in ticks of 1/240 s.
 
-**Proved,** of the code in site/src/rules. The geometry under these rules, and what the page gives them
-and draws of them, are only tested, as listed further down.
+**Proved,** of the code in site/src/rules and site/src/words.stet. The geometry under these rules, and
+what the page gives them and draws of them, are only tested, as listed further down.
 
 - Each click adds exactly one picture to the album, even when clicks come together. Earlier pictures
   never change. A round is over just when a second and a half has passed since its last click, so
@@ -128,6 +128,9 @@ and draws of them, are only tested, as listed further down.
   isn't below the ground. A prop never hides what's in front of it.
 - A picture gets the stars that the table above gives it. The score goes up by just what each new
   picture earns, and is never more than three for each click.
+- A picture's explanation says that she showed in the sky as well just when some of her is in each view.
+  It says a little, about half, most or all of her by the share of her points that are in the sky. The
+  other explanations, and verdicts such as "Seen twice", are only tested.
 - She skims just when she's lower than half a meter over the puddle. That ripples the water for all
   four tourists until two and a half seconds later, nothing else does, and a rippled picture earns
   nothing.
@@ -167,7 +170,7 @@ and draws of them, are only tested, as listed further down.
 - The geometry that those proofs take as given: what's in a frame, where her outline and its mirror
   image are, where the puddle ends, and whether a prop cuts a line. The stars are compared with a
   second way of judging, in rules/photo.tests, over 80,000 pictures from the outings and more with
-  props placed at random.
+  props placed at random. So is how much of her is in the sky, in those from the outings.
 - That her angle is the way that she faces, and that her wings stay between 60% and fully open.
 - That she turns as she's steered, and can't linger by flying in tiny circles.
 - That a side loops her back to level flight, and that a player who steers her down does skim. That
@@ -185,8 +188,13 @@ and draws of them, are only tested, as listed further down.
   beside its original, and leaves the chosen outing alone.
 - That going back is given the round's own flight, brings back her trail and the rings, and holds her
   until "Go". That no ghost shows while she's held, where it could follow a pointer that "Go" then drops.
-- That a patch's name is drawn over the ghost, and that the stars of a ghost under Marisol's name keep
-  clear of it.
+- That Escape and P pause at the first press with the mouse or the focus on any of the bar's tools, and a
+  touch on Pause with another finger down. That only a button or Escape then ends the pause, and that no
+  picture is taken meanwhile.
+- That a patch's name is drawn over the ghost. That no name or picture's words cover the ghost's words or
+  the next click's names, and that no picture's words cover her while she's held. Chromium measures them
+  at the three sizes, with random steering. The room that's left for words is an estimate, which an
+  unusually wide font could outgrow.
 - That the page draws what was judged. Her outline and its mirror image run through the points that
   she's judged by, and any 3 cm of her that's drawn is judged. The props, the tower and the water's
   edge are where the rules have them, and only a prop covers her, never its post. Chromium is asked
@@ -223,8 +231,8 @@ of a note.
 In site/src, rules/ has the geometry, the flight and the scoring, with no vars or views. An `Instant`
 is her and the water at one tick: the ghost flies one ahead, a `Flight` keeps them all, a practice
 starts from one, and going back returns to one. art/ draws the square through any camera, and views/
-has the stage, the viewfinders and the album. game.stet has the state and the loop, and speaker.stet
-the port that sounds go through.
+has the stage, the viewfinders and the album. There lettering.stet finds room for words on the stage.
+game.stet has the state and the loop, and speaker.stet the port that sounds go through.
 
 Of Stet's own parts it uses the look, icons, dialog, tooltips and zoomable. It leaves shortcuts, since
 steering needs keys that are held; tabs, since choosing an outing changes the whole scene and not a
