@@ -225,6 +225,9 @@ of a note.
 - A round counts only once its album opens, even if every picture has been taken.
 - The briefest tap of Down counts as steering her down until she has pulled out.
 - P goes by its letter, so some keyboard layouts have only Escape.
+- No button but Pause works while another finger is down.
+- At 844 by 390, a double click on "Take off" turns the guides off, or on, since the second click lands
+  on Guides.
 
 ## The code
 
