@@ -2,9 +2,8 @@
 import test_tabs { BrowserTab, css, open_tab, role, wait }
 
 import ./rules/camera { Pixel }
-import ./rules/heading { Heading }
+import ./rules/flying { fly, pushing, tick_after, toward }
 import ./rules/outings { Outing }
-import ./rules/pace { Pace }
 import ./rules/photo { Photo }
 import ./rules/round { Round }
 import ./rules/space { Point }
@@ -89,23 +88,11 @@ pub fn expect_fits(tab: BrowserTab, within: Str, parts: Str, count: Int) {
   }
 }
 
-// The round that a page has after this many frames with no steering, at ten a second.
-fn unsteered(outing: Outing, frames: Int) -> Round {
-  var round = Round(outing.plan()), pace = Pace()
-  for _ in 0..frames {
-    for _ in 0..pace.ticks_for(100.0) { round.advance(none) }
-  }
-
-  round
-}
-
 // The pictures of a flight by the rules alone, with the pointer left at one place.
 pub fn circling(outing: Outing, x: F64, y: F64, after_frames: Int = 0) -> List<Photo> {
-  var round = unsteered(outing, after_frames)
-  while not round.is_over() {
-    round.advance(Heading.along(x - round.swallow.x, y - round.swallow.y))
-  }
-
+  var round = Round(outing.plan())
+  fly(edit round, until: tick_after(after_frames))
+  fly(edit round, steering: toward(x, y))
   round.album
 }
 
@@ -121,8 +108,9 @@ pub fn finished_with_a_dive() -> BrowserTab {
 
 // The pictures that it leaves in the album, by the rules alone.
 pub fn pictures_with_a_dive() -> List<Photo> {
-  var round = unsteered(:dusk, 80)
-  while not round.is_over() { round.advance(Heading.along(0.0, -1.0)) }
+  var round = Round(Outing.dusk.plan())
+  fly(edit round, until: tick_after(80))
+  fly(edit round, steering: pushing(0.0, -1.0))
   round.album
 }
 

@@ -3,9 +3,8 @@ import test_tabs { BrowserTab, css, open_tab, wait }
 
 import ../helpers { coincide, moved, numbers_in, path_of, take_off, transforms }
 import ../rules/camera { Pixel }
-import ../rules/heading { Heading }
+import ../rules/flying { fly, pushing, tick_after }
 import ../rules/outings { Outing }
-import ../rules/pace { Pace }
 import ../rules/photo { Photo }
 import ../rules/props { Prop }
 import ../rules/round { Round }
@@ -104,11 +103,8 @@ test "she and her mirror image are drawn through the points that she's judged by
   for key in keys { tab.key_down(key) }
   wait(100ms * tenths)
 
-  var round = Round(Outing.dusk.plan()), pace = Pace()
-  for _ in 0..tenths {
-    for _ in 0..pace.ticks_for(100.0) { round.advance(Heading.along(x, y)) }
-  }
-
+  var round = Round(Outing.dusk.plan())
+  fly(edit round, until: tick_after(tenths), steering: pushing(x, y))
   landmarks = round.swallow.pose().landmarks()
   mirrored = landmarks.map(landmark => landmark.mirrored())
 

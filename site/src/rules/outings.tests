@@ -1,6 +1,6 @@
 import random
 
-import ./heading { Heading }
+import ./flying { fly }
 import ./round { Round }
 import ./sight { direct_hindrance, reflected_hindrance }
 import ./space { tower_top }
@@ -46,17 +46,13 @@ test "those who click together share plenty of sweet spots" {
   }
 }
 
-fn Round.steer_to(edit self, goal: Point) {
-  @advance(Heading.along(goal.x - @swallow.x, goal.y - @swallow.y))
-}
-
 // Flies to the next click as a player might: off on a detour, and then straight for a sweet spot.
 fn attempt(start: Round, spots: [Point], edit rng: random.Rng) -> Round {
   detour = Point { x: rng.float() * 12.0 - 6.0, y: 1.0 + rng.float() * 4.0 }
   goal = rng.choice(spots) else panic("a tourist has no sweet spot")
   var round = start
-  for _ in 0..rng.below(2 * ticks_a_second) { round.steer_to(detour) }
-  while round.album.size == start.album.size { round.steer_to(goal) }
+  fly(edit round, until: start.tick + rng.below(2 * ticks_a_second), steering: :toward(detour))
+  fly(edit round, until: start.plan.first_click_after(start.tick), steering: :toward(goal))
   round
 }
 
@@ -84,7 +80,7 @@ test "every outing can be flown perfectly" {
 
 fn close_pictures(outing: Outing) -> List<Tourist> {
   var round = Round(outing.plan())
-  while not round.is_over() { round.advance(none) }
+  fly(edit round)
   Tourist.all.filter(
     tourist => round.album.any(photo => photo.tourist == tourist and photo.framing == :close)
   )

@@ -1,18 +1,12 @@
 import random
 
 import ./ghost { foresee }
+import ./flying { record_flight }
 import ./outings { Outing }
 import ./practice { Start }
 import ./space { Point }
 import ./steering { Steering }
 import ./wake { Wake }
-
-fn fly(edit round: Round, edit flight: Flight, until: Int) {
-  while round.tick < until {
-    round.advance(none)
-    flight.follow(round)
-  }
-}
 
 test "it goes back two seconds, but not beyond the take-off or a picture" {
   // First light's first click is at tick 1320, and its last at 6720.
@@ -28,8 +22,8 @@ test "it goes back two seconds, but not beyond the take-off or a picture" {
     (1801, 1321, 1),
     (7079, 6720, 6),
   )
-  var round = Round(Outing.dawn.plan()), flight = Flight(round)
-  fly(edit round, edit flight, from)
+  var round = Round(Outing.dawn.plan())
+  var flight = record_flight(edit round, until: from)
   go_back(edit round, edit flight)
   expect round.tick == to and round.album.size == pictures
   expect flight.at(to) == round.instant() and flight.at(to + 1) is none

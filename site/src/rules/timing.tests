@@ -1,22 +1,19 @@
 import random
 
 import ./heading { Heading }
+import ./flying { record_flight }
 import ./outings { Outing }
 import ./space { Point }
 import ./tourists { Tourist }
 
-fn unsteered(plan: Plan) -> List<Shot> {
-  var round = Round(plan), flight = Flight(round)
-  while not round.is_over() {
-    round.advance(none)
-    flight.follow(round)
-  }
-
+fn unsteered_shots(plan: Plan) -> List<Shot> {
+  var round = Round(plan)
+  flight = record_flight(edit round)
   shots(round, flight)
 }
 
 test "in First light, the third picture is late and the fifth early" {
-  taken = unsteered(Outing.dawn.plan())
+  taken = unsteered_shots(Outing.dawn.plan())
   expect taken.map(shot => shot.photo.stars()) == [3, 2, 0, 0, 2, 0]
   expect taken.map(shot => shot.miss) == [none, none, some(:late(220)), none, some(:early(5)), none]
 }
@@ -33,7 +30,7 @@ test "a chance counts up to a second away, and no farther" {
     (closes + 240, Tourist.marisol),
     (closes + 241, Tourist.marisol),
   ]
-  expect unsteered(Plan { clicks: clicks.map(((tick, tourist)) => Click { tick, tourist }) })
+  expect unsteered_shots(Plan { clicks: clicks.map(((tick, tourist)) => Click { tick, tourist }) })
       .map(shot => shot.miss)
     == [none, some(:late(240)), some(:late(1)), none, some(:early(240)), none]
 }

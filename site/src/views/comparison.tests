@@ -1,4 +1,4 @@
-import test_tabs { BrowserTab, css, role, wait }
+import test_tabs { BrowserTab, css, wait }
 
 import ../helpers {
   album_words, circling, expect_fits, expect_shows, finished, is_chosen, is_within_3_cm,
