@@ -1,6 +1,6 @@
 import test_tabs { BrowserTab, css, open_tab, wait }
 
-import ./helpers { finished, practice, take_off }
+import ./helpers { finished, is_paused, practice, take_off }
 
 with test_tabs
 
@@ -50,7 +50,7 @@ fn screen_of(tab: BrowserTab) -> Screen {
   if tab.is_visible(css(".comparison")) { return :comparison }
   is_practice = tab.texts(css(".total")) == ["Practice"]
   is_held = tab.count(css(".start", text: "Go")) == 1
-  if tab.is_visible("Keep flying") {
+  if is_paused(tab) {
     return if is_held { :held_pause } else if is_practice { :practice_pause } else { :pause }
   }
 

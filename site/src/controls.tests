@@ -1,6 +1,6 @@
 import test_tabs { BrowserTab, css, open_blank_tab, open_tab, role, wait }
 
-import ./helpers { finished, swallow_at, take_off }
+import ./helpers { finished, is_paused, leave_the_window, swallow_at, take_off }
 import ./rules/heading { Heading, rightward }
 import ./rules/swallow { Swallow }
 
@@ -106,7 +106,6 @@ test "she's steered by just the keys that are down, on whichever screen they mov
   tab = take_off(frame_rate: 10)
   var down = Set<Key>(), steering = Set<Key>()
   for step in steps {
-    is_paused = tab.is_visible("Keep flying")
     match step {
       :flip(key) if down.has(key) => {
         tab.key_up(key.name)
@@ -123,12 +122,11 @@ test "she's steered by just the keys that are down, on whichever screen they mov
       } else {
         tab.press("escape")
       }
-      :start_over => if is_paused { tab.click("Start over") }
-      :go_back => if is_paused { tab.click("Back two seconds") }
-      :back_to_the_square => if is_paused { tab.click("Back to the square") }
+      :start_over => if is_paused(tab) { tab.click("Start over") }
+      :go_back => if is_paused(tab) { tab.click("Back two seconds") }
+      :back_to_the_square => if is_paused(tab) { tab.click("Back to the square") }
       :leave_the_window => {
-        tab.hide()
-        tab.show()
+        leave_the_window(tab)
         steering = Set<Key>()
       }
     }

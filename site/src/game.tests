@@ -1,13 +1,12 @@
 import test_tabs { BrowserTab, css, open_tab, role, wait }
 
 import ./helpers {
-  album_words, facing, finished, is_chosen, is_within_3_cm, numbers_in, on_stage, path_of, place_of,
-  practice, swallow_at, take_off,
+  album_words, expect_held_at, facing, finished, is_chosen, is_paused, is_within_3_cm,
+  leave_the_window, numbers_in, on_stage, path_of, pictures_taken, place_of, practice, swallow_at,
+  take_off,
 }
 
 with test_tabs
-
-fn pictures_taken(tab: BrowserTab) -> Int { tab.count(css(".film .stars")) }
 
 test "nobody clicks while she warms up" {
   tab = open_tab("/")
@@ -58,7 +57,7 @@ test "a pause stops the bird and the shutters, and takes nothing away" {
   tab.press(key)
   (place, countdown) = (swallow_at(tab), tab.texts(css(".countdown")))
   wait(1m)
-  expect tab.is_visible(role(:dialog, "Paused"))
+  expect is_paused(tab)
   expect swallow_at(tab) == place and tab.texts(css(".countdown")) == countdown
   tab.click("Keep flying")
   wait(3s)
@@ -70,7 +69,7 @@ test "a pause stops the bird and the shutters, and takes nothing away" {
 test "Ctrl+P is left to the browser" {
   tab = take_off()
   tab.press("ctrl+p")
-  expect not tab.is_visible(role(:dialog, "Paused"))
+  expect not is_paused(tab)
 }
 
 test "a key that's held through a pause still steers" {
@@ -97,7 +96,7 @@ test "leaving the tab pauses the round" {
   tab.hide()
   wait(10s)
   tab.show()
-  expect tab.is_visible(role(:dialog, "Paused")) and pictures_taken(tab) == 0
+  expect is_paused(tab) and pictures_taken(tab) == 0
 }
 
 test "a stalled frame counts for a tenth of a second, so it can't cost a picture" {
@@ -118,25 +117,17 @@ test "starting over empties the film" {
   expect tab.texts(css(".total")) == ["★ 0 of 18"]
 }
 
-fn expect_held_at(tab: BrowserTab, x: F64, y: F64) {
-  wait(20s)
-  expect is_within_3_cm(swallow_at(tab), x, y) and tab.texts(css(".countdown")) == ["3.0"]
-  expect tab.count(role(:dialog)) == 0 and tab.count(css("dialog")) == 0 and tab.is_visible("Go")
-  expect tab.texts(css(".total")) == ["Practice"] and pictures_taken(tab) == 0
-}
-
 test "a practice is held until Go, and then its click comes as in a round" {
   set_time_limit(120s)
   tab = finished()
   practice(tab, 3)
-  expect_held_at(tab, 1.67, 5.0)
+  expect_held_at(tab, 1.67, 5.0, "3.0", "Practice")
   expect facing(tab, ".action > .bird") == 0.0 and tab.is_focused("Go")
 
   // Nothing but Go sets her off, and the pointer is ignored until it moves after that.
   tab.point_at(css(".action"), 200.0, 500.0)
-  tab.hide()
-  tab.show()
-  expect_held_at(tab, 1.67, 5.0)
+  leave_the_window(tab)
+  expect_held_at(tab, 1.67, 5.0, "3.0", "Practice")
   tab.press_in("Go", "enter")
   wait(2900ms)
   expect tab.texts(css(".film b")) == ["Pip"] and tab.texts(css(".names.next")) == ["Pip"]
@@ -156,7 +147,7 @@ test "a practice's pause can start it over, and one before Go leaves her held" {
   tab.click("Practice this shot")
   tab.press("p")
   tab.click("Keep flying")
-  expect_held_at(tab, 1.67, 5.0)
+  expect_held_at(tab, 1.67, 5.0, "3.0", "Practice")
 
   tab.click("Go")
   wait(1s)
@@ -168,7 +159,7 @@ test "a practice's pause can start it over, and one before Go leaves her held" {
   wait(1500ms)
   tab.click("Pause")
   tab.click("Start over")
-  expect_held_at(tab, 1.67, 5.0)
+  expect_held_at(tab, 1.67, 5.0, "3.0", "Practice")
   expect tab.is_focused("Go")
 }
 
@@ -180,7 +171,7 @@ test "a practice from the last album has that outing and one click, and leaves t
   tab.click("Balloons")
   tab.click("Last album")
   practice(tab, 5)
-  expect_held_at(tab, 4.76, 5.0)
+  expect_held_at(tab, 4.76, 5.0, "3.0", "Practice")
   expect tab.count(css(".game.at-dusk")) == 1 and tab.count(css(".action .post")) == 4
 
   // In the round, Pip clicked a tenth of a second after this, and Marisol after Kenji.
@@ -212,7 +203,7 @@ test "a practice begins with the ripples, the rings and her trail as they were" 
   (place, rings) = (swallow_at(tab), tab.count(css(".ring")))
   wait(30s)
   practice(tab, 1)
-  expect_held_at(tab, place.x, 0.25)
+  expect_held_at(tab, place.x, 0.25, "3.0", "Practice")
   expect tab.count(css(".rippled")) == 5 and tab.count(css(".ring")) == rings and rings > 0
   (trail, her) =
     (numbers_in(path_of(tab, ".trail[stroke-width='2']")), place_of(tab, ".action > .bird"))

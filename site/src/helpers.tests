@@ -1,5 +1,5 @@
 // Helpers that the page tests share.
-import test_tabs { BrowserTab, css, open_tab, role, wait }
+import test_tabs { BoundingBox, BrowserTab, css, open_tab, role, wait }
 
 import ./rules/camera { Pixel }
 import ./rules/flying { fly, pushing, tick_after, toward }
@@ -8,6 +8,9 @@ import ./rules/photo { Photo }
 import ./rules/round { Round }
 import ./rules/space { Point }
 import ./rules/tourists { Tourist }
+
+// A desktop's window, and a phone's either way up.
+pub const window_sizes = [(1366, 768), (390, 800), (844, 390)]
 
 // Where a drawing has been put. Its transform begins "translate(X Y)".
 pub fn place_of(tab: BrowserTab, selector: Str) -> Pixel {
@@ -61,6 +64,29 @@ pub fn practice(tab: BrowserTab, picture: Int) {
   tab.click("Practice this shot")
 }
 
+pub fn go_back(tab: BrowserTab) {
+  tab.press("p")
+  tab.click("Back two seconds")
+}
+
+pub fn leave_the_window(tab: BrowserTab) {
+  tab.hide()
+  tab.show()
+}
+
+pub fn is_paused(tab: BrowserTab) -> Bool { tab.is_visible(role(:dialog, "Paused")) }
+pub fn pictures_taken(tab: BrowserTab) -> Int { tab.count(css(".film .stars")) }
+
+// Expects her to be waiting for Go at this place, with this countdown and this total in the bar.
+pub fn expect_held_at(tab: BrowserTab, x: F64, y: F64, countdown: Str, total: Str) {
+  wait(20s)
+  expect is_within_3_cm(swallow_at(tab), x, y) and tab.texts(css(".countdown")) == [countdown]
+  expect tab.count(role(:dialog)) == 0 and tab.count(css("dialog")) == 0
+  expect tab.is_visible("Go") and tab.is_focused("Go") and tab.count(css(".foreseen")) == 0
+  expect tab.texts(css(".total")) == [total]
+  if total == "Practice" { expect pictures_taken(tab) == 0 }
+}
+
 pub fn is_chosen(tab: BrowserTab, outing: Str) -> Bool {
   tab.attribute(role(:button, outing), "aria-pressed") == "true"
 }
@@ -69,11 +95,19 @@ pub fn album_words(tab: BrowserTab) -> List<Text> {
   tab.texts(css(".album header, .prints li, .album footer button"))
 }
 
+// Unlike `bounding_boxes`, this allows there to be none.
+pub fn boxes(tab: BrowserTab, selector: Str) -> List<BoundingBox> {
+  if tab.count(css(selector)) == 0 { [] } else { tab.bounding_boxes(css(selector)) }
+}
+
+pub fn words_cover_her(tab: BrowserTab) -> Bool {
+  her = tab.bounding_box(css(".action > .bird"))
+  boxes(tab, ".award").any(words => words.overlaps(her))
+}
+
 // Expects these to show whole, inside the window and inside the dialog or the bar that has them.
 pub fn expect_fits(tab: BrowserTab, within: Str, parts: Str, count: Int) {
-  for (width, height) in [
-    (844, 390), (390, 800), (1366, 768), (667, 375), (360, 640), (820, 1180),
-  ] {
+  for (width, height) in window_sizes[..] + [(667, 375), (360, 640), (820, 1180)] {
     tab.resize(width, height)
     outer = tab.bounding_box(css(within))
     expect outer.x >= 0.0 and outer.x + outer.width <= F64(width)

@@ -1,6 +1,6 @@
 import test_tabs { BrowserTab, css, open_tab, wait }
 
-import ./helpers { practice, take_off }
+import ./helpers { pictures_taken, practice, take_off }
 
 with test_tabs
 
@@ -93,7 +93,7 @@ test "the sound can be turned on and off in the middle of a round, and stays off
   tab = take_off(frame_rate: 10)
   tab.click("Sound")
   wait(6s)
-  expect tab.count(css(".film .stars")) == 1 and tab.attribute("Sound", "aria-pressed") == "true"
+  expect pictures_taken(tab) == 1 and tab.attribute("Sound", "aria-pressed") == "true"
   tab.click("Sound")
   tab.reload()
   expect tab.attribute("Sound", "aria-pressed") == "false"

@@ -1,6 +1,6 @@
 import test_tabs { BrowserTab, open_tab, wait }
 
-import ./helpers { practice }
+import ./helpers { go_back, practice }
 import ./rules/outings { Outing }
 import ./rules/swallow { ticks_a_second }
 
@@ -104,8 +104,7 @@ test "a practice is silent until Go, and then has its two beeps and its click" {
 test "after going back it's silent until Go, and then the beeps follow the countdown" {
   tab = take_off_with_sound(:dawn)
   wait(4500ms)
-  tab.press("p")
-  tab.click("Back two seconds")
+  go_back(tab)
   expect listen(5).is_empty()
   tab.click("Go")
   heard = listen(4)

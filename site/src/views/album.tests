@@ -1,8 +1,8 @@
 import test_tabs { BrowserTab, css, role, wait }
 
 import ../helpers {
-  album_words, circling, is_chosen, expect_shows, finished, finished_with_a_dive, is_within_3_cm,
-  pictured_at, pictures_with_a_dive, place_of, take_off,
+  album_words, circling, expect_shows, finished, finished_with_a_dive, is_chosen, is_within_3_cm,
+  pictured_at, pictures_taken, pictures_with_a_dive, place_of, take_off,
 }
 
 with test_tabs
@@ -76,7 +76,7 @@ test "a picture that just missed says how early or late she was, with the guides
 test "flying again starts with an empty album" {
   tab = finished()
   tab.click("Fly again")
-  expect not tab.is_visible(css(".album")) and tab.count(css(".film .stars")) == 0
+  expect not tab.is_visible(css(".album")) and pictures_taken(tab) == 0
   wait(31s)
   expect tab.count(css(".print")) == 6
 }
@@ -111,7 +111,7 @@ test "the last album reopens as it was, until another round is finished" {
   tab.click("Lanterns")
   tab.click("Take off")
   wait(4s)
-  expect tab.count(css(".film .stars")) == 1 and not tab.is_visible("Last album")
+  expect pictures_taken(tab) == 1 and not tab.is_visible("Last album")
   tab.click("Pause")
   tab.click("Back to the square")
 
@@ -154,7 +154,7 @@ test "a reopened album's buttons are its own outing's" {
   tab.click("Fly again")
   expect tab.texts(css(".total")) == ["★ 0 of 18"] and not tab.is_visible(css(".album"))
   wait(6s)
-  expect tab.count(css(".film .stars")) == 1 and tab.count(css(".game.at-dawn")) == 1
+  expect pictures_taken(tab) == 1 and tab.count(css(".game.at-dawn")) == 1
 }
 
 // Whether the words are on top at the foot of the pictures, and not covered.

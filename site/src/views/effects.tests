@@ -1,6 +1,6 @@
-import test_tabs { BrowserTab, css, wait }
+import test_tabs { css, wait }
 
-import ../helpers { facing, is_within_3_cm, swallow_at, take_off }
+import ../helpers { facing, go_back, is_within_3_cm, swallow_at, take_off, words_cover_her }
 
 with test_tabs
 
@@ -29,17 +29,11 @@ test "a picture that's taken in the ripples earns nothing, and says so" {
   expect tab.count(css(".award")) == 0
 }
 
-fn words_cover_her(tab: BrowserTab) -> Bool {
-  her = tab.bounding_box(css(".action > .bird"))
-  tab.count(css(".award")) > 0 and tab.bounding_boxes(css(".award")).any(box => box.overlaps(her))
-}
-
 test "after going back in Lanterns, the last picture's words don't cover her" {
   tab = take_off(outing: "Lanterns", frame_rate: 10)
   tab.resize(844, 390)
   wait(6500ms)
-  tab.press("p")
-  tab.click("Back two seconds")
+  go_back(tab)
   expect is_within_3_cm(swallow_at(tab), 5.16, 3.5)
   expect facing(tab, ".action > .bird").abs() == 180.0
   expect tab.texts(css(".film li"))[0].starts_with("Kenji")

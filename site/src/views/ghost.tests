@@ -2,7 +2,7 @@ import test_tabs { BrowserTab, css, open_tab, wait }
 
 import ../helpers {
   facing, finished, is_within_3_cm, numbers_in, on_stage, path_of, pictured_at, place_of,
-  swallow_at, take_off,
+  swallow_at, take_off, window_sizes,
 }
 import ../rules/tourists { Tourist }
 
@@ -167,7 +167,7 @@ test "from under a patch's name, its stars keep clear of the name" {
 test "a pair's stars and names can all be read, twenty seconds into a round" {
   set_time_limit(180s)
   tab = take_off(outing: "The festival", frame_rate: 10)
-  (width, height) = each((1366, 768), (390, 800), (844, 390))
+  (width, height) = each(window_sizes)
   tab.resize(width, height)
   tab.point_at(css(".action"), 855.0, 224.5)
   wait(18100ms)

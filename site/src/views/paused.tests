@@ -1,23 +1,12 @@
 import test_tabs { BrowserTab, css, open_blank_tab, open_tab, role, wait }
 
 import ../helpers {
-  expect_fits, facing, finished, is_within_3_cm, on_stage, path_of, pictured_at, practice,
-  swallow_at, take_off, transforms,
+  expect_fits, expect_held_at, facing, finished, go_back, is_paused, is_within_3_cm,
+  leave_the_window, on_stage, path_of, pictured_at, pictures_taken, practice, swallow_at, take_off,
+  transforms,
 }
 
 with test_tabs
-
-fn go_back(tab: BrowserTab) {
-  tab.press("p")
-  tab.click("Back two seconds")
-}
-
-fn expect_held_at(tab: BrowserTab, x: F64, y: F64, countdown: Str, total: Str) {
-  wait(20s)
-  expect is_within_3_cm(swallow_at(tab), x, y) and tab.texts(css(".countdown")) == [countdown]
-  expect tab.count(css("dialog")) == 0 and tab.is_focused("Go") and tab.count(css(".foreseen")) == 0
-  expect tab.texts(css(".total")) == [total]
-}
 
 test "going back holds her until Go, and the round then ends as it would have, with a best score" {
   set_time_limit(120s)
@@ -182,8 +171,7 @@ test "after going back, only Go sets her off, and it drops the pointer" {
   wait(2500ms)
   go_back(tab)
   tab.point_at(css(".action"), 200.0, 100.0)
-  tab.hide()
-  tab.show()
+  leave_the_window(tab)
   tab.press("p")
   tab.click("Keep flying")
   expect_held_at(tab, -3.45, 2.0, "5.0", "★ 0 of 18")
@@ -209,13 +197,6 @@ test "the pause's four buttons show whole, and so does the longest bar with Go i
   expect_fits(tab, "dialog", "h2, p, button", 7)
   tab.click("Back two seconds")
   expect_fits(tab, ".bar", "button, .total, .film li", 17)
-}
-
-fn is_paused(tab: BrowserTab) -> Bool { tab.is_visible("Keep flying") }
-
-fn leave_the_window(tab: BrowserTab) {
-  tab.hide()
-  tab.show()
 }
 
 // What's outside the box is the dialog's backdrop, so the place is measured from the box's corner.
@@ -335,7 +316,7 @@ test "one Escape pauses with the mouse left on Pause, before Marisol has her pic
   expect tab.texts(css(".countdown")) == ["1.3"] and tab.is_visible(role(:tooltip))
   tab.press("escape")
   wait(2s)
-  expect is_paused(tab) and tab.count(css(".film .stars")) == 0
+  expect is_paused(tab) and pictures_taken(tab) == 0
 }
 
 test "one Escape pauses with the mouse left where it clicked Take off, on a phone held sideways" {
@@ -351,7 +332,7 @@ test "one Escape pauses with the mouse left where it clicked Take off, on a phon
   expect tab.is_visible(role(:tooltip))
   tab.press("escape")
   wait(2s)
-  expect is_paused(tab) and tab.count(css(".film .stars")) == 0
+  expect is_paused(tab) and pictures_taken(tab) == 0
 }
 
 // Every tool in the bar is tried, so one that's added later is too.
@@ -423,7 +404,7 @@ test "a second finger pauses while the first is steering" {
   expect is_paused(tab)
   tab.finger_up()
   wait(5s)
-  expect is_paused(tab) and tab.count(css(".film .stars")) == 0
+  expect is_paused(tab) and pictures_taken(tab) == 0
   tab.tap("Keep flying")
   expect not is_paused(tab) and tab.texts(css(".countdown")) == ["2.5"]
   wait(1s)

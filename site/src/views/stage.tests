@@ -1,7 +1,9 @@
 import random
-import test_tabs { BoundingBox, BrowserTab, css, open_tab, wait }
+import test_tabs { BrowserTab, css, open_tab, wait }
 
-import ../helpers { coincide, moved, place_of, take_off, transforms }
+import ../helpers {
+  boxes, coincide, go_back, moved, place_of, take_off, transforms, window_sizes, words_cover_her,
+}
 import ../rules/outings { Outing }
 
 with test_tabs
@@ -34,12 +36,6 @@ test "each tourist's camera is drawn at the place that their pictures are taken 
   }
 }
 
-const sizes = [(1366, 768), (390, 800), (844, 390)]
-
-fn boxes(tab: BrowserTab, selector: Str) -> List<BoundingBox> {
-  if tab.count(css(selector)) == 0 { [] } else { tab.bounding_boxes(css(selector)) }
-}
-
 fn expect_words_can_be_read(tab: BrowserTab) {
   stage = tab.bounding_box(css(".action"))
   words = tab.bounding_boxes(css(".forecast text, .names.next"))
@@ -65,7 +61,7 @@ test "wherever the ghost is, nothing covers its words or the next click's names"
 
     // The pointer goes near her, near the names, and then anywhere.
     (her, names) = (place_of(tab, ".action > .bird"), place_of(tab, ".names.next"))
-    for (width, height) in sizes {
+    for (width, height) in window_sizes {
       tab.resize(width, height)
       for mark in [her, names, names, Pixel { x: 1200.0 * rng.float(), y: 600.0 * rng.float() }] {
         (x, y) = (mark.x + 240.0 * rng.float() - 120.0, mark.y + 240.0 * rng.float() - 120.0)
@@ -87,12 +83,10 @@ test "wherever she's held after a click, no picture's words cover her" {
     pictured = place_of(tab, ".action > .bird")
     tab.point_at(css(".action"), pictured.x, max(5.0, pictured.y - 40.0 - 60.0 * rng.float()))
     wait(since_click + 2s)
-    tab.press("p")
-    tab.click("Back two seconds")
-    for (width, height) in sizes {
+    go_back(tab)
+    for (width, height) in window_sizes {
       tab.resize(width, height)
-      her = tab.bounding_box(css(".action > .bird"))
-      expect not boxes(tab, ".award").any(words => words.overlaps(her))
+      expect not words_cover_her(tab)
     }
 
     tab.click("Go")
