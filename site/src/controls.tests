@@ -1,6 +1,8 @@
 import test_tabs { BrowserTab, css, open_blank_tab, open_tab, role, wait }
 
-import ./helpers { finished, is_paused, leave_the_window, swallow_at, take_off }
+import ./helpers {
+  finished, is_paused, leave_the_window, move_pointer, put_finger, swallow_at, take_off,
+}
 import ./rules/heading { Heading, rightward }
 import ./rules/swallow { Swallow }
 
@@ -57,8 +59,9 @@ test "no shortcut of the browser's steers or pauses" {
 
 test "she flies to the pointer, but can't stop there" {
   tab = open_tab("/")
-  tab.point_at(role(:img, "The square"), 770.0, 250.0)
+  expect tab.is_visible(role(:img, "The square"))
   target = Point { x: 2.0, y: 3.7 }
+  move_pointer(tab, target.x, target.y)
 
   // It's 7.2 m away, which is over two seconds' flight.
   wait(2100ms)
@@ -77,7 +80,7 @@ test "a finger steers her too" {
   tab.add_touch_screen()
   tab.visit("/")
   tab.click("Take off")
-  tab.finger_down(css(".action"), 200.0, 20.0)
+  put_finger(tab, -4.7, 6.4)
   wait(1s)
   expect swallow_at(tab).y > 3.5
 }
@@ -169,12 +172,12 @@ test "a key that's pressed in the album or a close-up steers her when she flies 
 test "after a pause or a take-off, the pointer is ignored until it moves" {
   button = each("Keep flying", "Start over")
   tab = take_off()
-  tab.point_at(css(".action"), 200.0, 100.0)
+  move_pointer(tab, -4.7, 5.5)
   tab.press("p")
   tab.press_in(button, "enter")
   wait(500ms)
   expect swallow_at(tab).x > -4.0 and swallow_at(tab).y.is_near(2.0, 0.01)
-  tab.point_at(css(".action"), 201.0, 100.0)
+  move_pointer(tab, -4.69, 5.5)
   wait(500ms)
   expect swallow_at(tab).y > 2.3
 }
@@ -186,9 +189,7 @@ test "held against an edge for a whole round, she never ripples the water" {
   keys = each("left", "right", "up right", "")
   tab = take_off(frame_rate: 10)
   for key in keys.words() { tab.key_down(key) }
-
-  // With no keys, the pointer rests at (-7, 3).
-  if keys == "" { tab.point_at(css(".action"), 5.0, 309.5) }
+  if keys == "" { move_pointer(tab, -7.0, 3.0) }
 
   // Ripples last for longer than these waits.
   for _ in 0..15 {

@@ -2,8 +2,8 @@ import test_tabs { BrowserTab, css, open_tab, role, wait }
 
 import ./helpers {
   album_words, expect_held_at, facing, finished, is_chosen, is_paused, is_within_3_cm,
-  leave_the_window, numbers_in, on_stage, path_of, pictures_taken, place_of, practice, swallow_at,
-  take_off,
+  leave_the_window, move_pointer, numbers_in, on_stage, path_of, pictures_taken, place_of, practice,
+  swallow_at, take_off,
 }
 
 with test_tabs
@@ -125,7 +125,7 @@ test "a practice is held until Go, and then its click comes as in a round" {
   expect facing(tab, ".action > .bird") == 0.0 and tab.is_focused("Go")
 
   // Nothing but Go sets her off, and the pointer is ignored until it moves after that.
-  tab.point_at(css(".action"), 200.0, 500.0)
+  move_pointer(tab, -4.7, 0.75)
   leave_the_window(tab)
   expect_held_at(tab, 1.67, 5.0, "3.0", "Practice")
   tab.press_in("Go", "enter")

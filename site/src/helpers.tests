@@ -26,6 +26,21 @@ pub fn on_stage(tab: BrowserTab, selector: Str) -> Point {
   Point { x: (place.x - 600.0) / 85.0, y: 3.7 - (place.y - 250.0) / 85.0 }
 }
 
+fn in_stage_units(x: F64, y: F64) -> Pixel {
+  Pixel { x: 600.0 + 85.0 * x, y: 250.0 + 85.0 * (3.7 - y) }
+}
+
+// These take a place on the stage in meters, across and up.
+pub fn move_pointer(tab: BrowserTab, x: F64, y: F64) {
+  place = in_stage_units(x, y)
+  tab.point_at(css(".action"), place.x, place.y)
+}
+
+pub fn put_finger(tab: BrowserTab, x: F64, y: F64) {
+  place = in_stage_units(x, y)
+  tab.finger_down(css(".action"), place.x, place.y)
+}
+
 pub fn swallow_at(tab: BrowserTab) -> Point { on_stage(tab, ".action > .bird") }
 
 // Where a picture that this tourist took in an outing has her, in meters.

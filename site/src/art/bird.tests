@@ -1,7 +1,7 @@
 import random
 import test_tabs { BrowserTab, css, open_tab, wait }
 
-import ../helpers { coincide, moved, numbers_in, path_of, take_off, transforms }
+import ../helpers { coincide, move_pointer, moved, numbers_in, path_of, take_off, transforms }
 import ../rules/camera { Pixel }
 import ../rules/flying { fly, pushing, tick_after }
 import ../rules/outings { Outing }
@@ -125,8 +125,7 @@ test "her wings and her tail are painted, and the air between them isn't" {
     for (forward, out, is_painted) in [
       (0.01, 0.15, true), (-0.13, 0.02, true), (-0.13, 0.13, false),
     ] {
-      pixel = spectator.project(Point { x: -5.0 + forward, y: 2.0 + side * out })
-      tab.point_at(css(".action"), pixel.x, pixel.y)
+      move_pointer(tab, -5.0 + forward, 2.0 + side * out)
       expect (tab.count(css(".bird:hover")) == 1) == is_painted
     }
   }

@@ -1,6 +1,8 @@
 import test_tabs { BrowserTab, css, wait }
 
-import ../helpers { circling, coincide, moved, numbers_in, path_of, take_off, transforms }
+import ../helpers {
+  circling, coincide, move_pointer, moved, numbers_in, path_of, take_off, transforms,
+}
 import ../rules/camera { Pixel, photo_width }
 import ../rules/outings { Outing }
 import ../rules/pose { Pose }
@@ -8,7 +10,6 @@ import ../rules/puddle
 import ../rules/sight { direct_hindrance, reflected_hindrance }
 import ../rules/space { Point, tower_top }
 import ../rules/tourists { Tourist }
-import ../views/spectator { spectator }
 
 with test_tabs
 
@@ -85,7 +86,7 @@ test "she can be seen in the album's pictures just where she was judged to be" {
 
   // She circles behind the banner, which hides now her and now her reflection.
   tab = take_off(outing: "The festival", frame_rate: 10)
-  tab.point_at(css(".action"), 515.0, 437.0)
+  move_pointer(tab, -1.0, 1.5)
   wait(30s)
 
   var sights = Set<(Bool, Bool)>()
@@ -132,8 +133,7 @@ test "a lantern's post doesn't cut through a perfect picture, and the lantern st
 
   tab = take_off(outing: "Lanterns", frame_rate: 10)
   wait(100ms * frames)
-  pointer = spectator.project(Point { x, y })
-  tab.point_at(css(".action"), pointer.x, pointer.y)
+  move_pointer(tab, x, y)
   wait(40s - 100ms * frames)
   tab.click("Open picture {number}")
   expect tab.texts(css(".close-up .stars")) == ["★★★"]

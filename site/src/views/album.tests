@@ -2,7 +2,7 @@ import test_tabs { BrowserTab, css, role, wait }
 
 import ../helpers {
   album_words, circling, expect_shows, finished, finished_with_a_dive, is_chosen, is_within_3_cm,
-  pictured_at, pictures_taken, pictures_with_a_dive, place_of, take_off,
+  move_pointer, pictured_at, pictures_taken, pictures_with_a_dive, place_of, take_off,
 }
 
 with test_tabs
@@ -21,7 +21,7 @@ test "the album opens just after the last click, with one picture for each click
 test "the album holds the pictures that were actually taken, and adds up their stars" {
   set_time_limit(120s)
   tab = take_off(frame_rate: 10)
-  tab.point_at(css(".action"), 770.0, 275.5)
+  move_pointer(tab, 2.0, 3.4)
   wait(6s)
   expect tab.texts(css(".award")) == ["★★☆ A glimpse"]
   wait(25s)
@@ -104,7 +104,7 @@ test "the last album reopens as it was, until another round is finished" {
   expect not tab.is_visible("Last album")
 
   tab.click("Take off")
-  tab.point_at(css(".action"), 770.0, 275.5)
+  move_pointer(tab, 2.0, 3.4)
   wait(31s)
   first_seen = album_words(tab)
   tab.press("escape")
@@ -194,10 +194,10 @@ test "at 1366 by 768 every album shows whole, and wherever one scrolls it says s
   }
 }
 
-// Plays a whole outing with the pointer resting at a place that's given in meters.
+// Plays a whole outing with the pointer resting at a place.
 fn finished_circling(outing: Outing, x: F64, y: F64) -> BrowserTab {
   tab = take_off(outing: outing.title, frame_rate: 10)
-  tab.point_at(css(".action"), 600.0 + 85.0 * x, 250.0 + 85.0 * (3.7 - y))
+  move_pointer(tab, x, y)
   wait(40s)
   tab
 }

@@ -2,7 +2,7 @@ import test_tabs { BrowserTab, css, wait }
 
 import ../helpers {
   album_words, circling, expect_fits, expect_shows, finished, is_chosen, is_within_3_cm,
-  pictured_at, practice, take_off, transforms,
+  move_pointer, pictured_at, practice, take_off, transforms,
 }
 
 with test_tabs
@@ -107,11 +107,11 @@ test "with Down held as in the round, the new picture has the same ripples" {
 test "with the pointer where it rested in the round, a pair's pictures are the very same" {
   set_time_limit(120s)
   tab = take_off(outing: "The festival", frame_rate: 10)
-  tab.point_at(css(".action"), 770.0, 275.5)
+  move_pointer(tab, 2.0, 3.4)
   wait(31s)
   practice(tab, 3)
   tab.click("Go")
-  tab.point_at(css(".action"), 770.0, 275.5)
+  move_pointer(tab, 2.0, 3.4)
   wait(4600ms)
   for i, photo in circling(:evening, 2.0, 3.4)[1..3] {
     for side in 1..=2 {
@@ -124,7 +124,7 @@ test "a practice's buttons and pictures show whole, on a phone either way up and
   set_time_limit(180s)
   (picture, tourists) = each((1, 1), (2, 2))
   tab = take_off(outing: "The festival", frame_rate: 10)
-  tab.point_at(css(".action"), 600.0, 411.5)
+  move_pointer(tab, 0.0, 1.8)
   wait(31s)
   practice(tab, picture)
   expect_fits(tab, ".bar", "button, .total, .film li", 5 + tourists)

@@ -1,8 +1,8 @@
 import test_tabs { BrowserTab, css, open_tab, wait }
 
 import ../helpers {
-  facing, finished, is_within_3_cm, numbers_in, on_stage, path_of, pictured_at, place_of,
-  swallow_at, take_off, window_sizes,
+  facing, finished, is_within_3_cm, move_pointer, numbers_in, on_stage, path_of, pictured_at,
+  place_of, swallow_at, take_off, window_sizes,
 }
 import ../rules/tourists { Tourist }
 
@@ -93,7 +93,7 @@ test "it says Ripples of a skim that's still to come" {
 test "it stays put while she circles the pointer, and has the stars of each of a pair" {
   set_time_limit(120s)
   tab = take_off(outing: "The festival", frame_rate: 10)
-  tab.point_at(css(".action"), 600.0, 411.5)
+  move_pointer(tab, 0.0, 1.8)
   wait(6700ms)
   (place, angle, said) = (on_stage(tab, the_ghost), facing(tab, the_ghost), says(tab))
   for _ in 0..19 {
@@ -113,7 +113,7 @@ test "it stays put while she circles the pointer, and has the stars of each of a
 
 test "a pair's ghost doesn't stand out for one of them alone" {
   tab = take_off(outing: "The festival", frame_rate: 10)
-  tab.point_at(css(".action"), 505.0, 347.0)
+  move_pointer(tab, -1.1176, 2.5588)
   wait(7s)
   expect says(tab) == ["Odile ☆☆☆", "Kenji ★★★"] and not stands_out(tab)
 }
@@ -126,7 +126,7 @@ test "it follows each change of steering before she has moved" {
   expect on_stage(tab, the_ghost).y > 5.0
   tab.key_up("up")
   expect on_stage(tab, the_ghost) == unsteered
-  tab.point_at(css(".action"), 800.0, 450.0)
+  move_pointer(tab, 2.35, 1.35)
   expect on_stage(tab, the_ghost).y < 2.5
 
   // A pause drops the pointer.
@@ -153,8 +153,7 @@ test "from under a patch's name, its stars keep clear of the name" {
   var under_the_name = 0
   for step in 0..36 {
     // The pointer sweeps the lower half of Marisol's patch, and the air below it.
-    (x, y) = (780.0 + 30.0 * F64(step % 6), 270.0 + 25.0 * F64(step / 6))
-    tab.point_at(css(".action"), x, y)
+    move_pointer(tab, 2.12 + 0.35 * F64(step % 6), 3.46 - 0.29 * F64(step / 6))
     (ghost, name) = (tab.bounding_box(css(the_ghost)), tab.bounding_box(css(".names.next")))
     if ghost.y < name.y + name.height { continue }
     if ghost.x < name.x + name.width and name.x < ghost.x + ghost.width { under_the_name += 1 }
@@ -169,7 +168,7 @@ test "a pair's stars and names can all be read, twenty seconds into a round" {
   tab = take_off(outing: "The festival", frame_rate: 10)
   (width, height) = each(window_sizes)
   tab.resize(width, height)
-  tab.point_at(css(".action"), 855.0, 224.5)
+  move_pointer(tab, 3.0, 4.0)
   wait(18100ms)
   for _ in 0..4 {
     expect is_within_3_cm(on_stage(tab, the_ghost), 2.08, 4.9)

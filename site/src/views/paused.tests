@@ -2,8 +2,8 @@ import test_tabs { BrowserTab, css, open_blank_tab, open_tab, role, wait }
 
 import ../helpers {
   expect_fits, expect_held_at, facing, finished, go_back, is_paused, is_within_3_cm,
-  leave_the_window, on_stage, path_of, pictured_at, pictures_taken, practice, swallow_at, take_off,
-  transforms,
+  leave_the_window, move_pointer, on_stage, path_of, pictured_at, pictures_taken, practice,
+  put_finger, swallow_at, take_off, transforms,
 }
 
 with test_tabs
@@ -170,7 +170,7 @@ test "after going back, only Go sets her off, and it drops the pointer" {
   tab = take_off(frame_rate: 10)
   wait(2500ms)
   go_back(tab)
-  tab.point_at(css(".action"), 200.0, 100.0)
+  move_pointer(tab, -4.7, 5.5)
   leave_the_window(tab)
   tab.press("p")
   tab.click("Keep flying")
@@ -180,11 +180,11 @@ test "after going back, only Go sets her off, and it drops the pointer" {
   tab.click("Pause")
   tab.click("Back two seconds")
   expect_held_at(tab, -5.0, 2.0, "5.5", "★ 0 of 18")
-  tab.point_at(css(".action"), 200.0, 100.0)
+  move_pointer(tab, -4.7, 5.5)
   tab.press("enter")
   wait(1s)
   expect is_within_3_cm(swallow_at(tab), -1.9, 2.0)
-  tab.point_at(css(".action"), 201.0, 100.0)
+  move_pointer(tab, -4.69, 5.5)
   wait(500ms)
   expect swallow_at(tab).y > 2.3
 }
@@ -397,7 +397,7 @@ test "a second finger pauses while the first is steering" {
   (width, height) = each((390, 800), (844, 390))
   tab = take_off_on_a_phone(width, height)
   wait(1s)
-  tab.finger_down(css(".action"), 600.0, 250.0)
+  put_finger(tab, 0.0, 3.7)
   wait(2s)
   tab.finger_down("Pause", 20.0, 20.0, finger: 2)
   tab.finger_up(finger: 2)
