@@ -155,6 +155,25 @@ test "she's steered by just the keys that are down, on whichever screen they mov
   expect nearest < 0.01
 }
 
+test "a key that's held through a pause still steers" {
+  tab = take_off()
+  tab.key_down("up")
+  tab.press("p")
+  tab.click("Keep flying")
+  wait(1s)
+  expect (tab.attribute(css(".action > .bird"), "transform") else "").ends_with("rotate(-90.0)")
+}
+
+test "a key that's let go during a pause doesn't stick" {
+  tab = take_off()
+  tab.key_down("up")
+  tab.click("Pause")
+  tab.key_up("up")
+  tab.press("escape")
+  wait(1s)
+  expect swallow_at(tab).x > -2.5 and swallow_at(tab).y.is_near(2.0, 0.01)
+}
+
 test "a key that's pressed in the album or a close-up steers her when she flies again" {
   set_time_limit(120s)
   tab = finished()

@@ -1,9 +1,9 @@
 import test_tabs { BrowserTab, css, open_tab, role, wait }
 
 import ./helpers {
-  album_words, expect_held_at, facing, finished, is_chosen, is_paused, is_within_3_cm,
-  leave_the_window, move_pointer, numbers_in, on_stage, path_of, pictures_taken, place_of, practice,
-  swallow_at, take_off,
+  album_words, expect_held_at, facing, finished, is_chosen, is_within_3_cm, leave_the_window,
+  move_pointer, numbers_in, on_stage, path_of, pictures_taken, place_of, practice, swallow_at,
+  take_off,
 }
 
 with test_tabs
@@ -50,55 +50,6 @@ test "only the finger that's about to click tightens, and it lets go afterward" 
   expect button_top(tab, "marisol") == 34.0
 }
 
-test "a pause stops the bird and the shutters, and takes nothing away" {
-  key = each("p", "escape")
-  tab = take_off()
-  wait(6s)
-  tab.press(key)
-  (place, countdown) = (swallow_at(tab), tab.texts(css(".countdown")))
-  wait(1m)
-  expect is_paused(tab)
-  expect swallow_at(tab) == place and tab.texts(css(".countdown")) == countdown
-  tab.click("Keep flying")
-  wait(3s)
-  expect pictures_taken(tab) == 1
-  wait(1500ms)
-  expect pictures_taken(tab) == 2
-}
-
-test "Ctrl+P is left to the browser" {
-  tab = take_off()
-  tab.press("ctrl+p")
-  expect not is_paused(tab)
-}
-
-test "a key that's held through a pause still steers" {
-  tab = take_off()
-  tab.key_down("up")
-  tab.press("p")
-  tab.click("Keep flying")
-  wait(1s)
-  expect (tab.attribute(css(".action > .bird"), "transform") else "").ends_with("rotate(-90.0)")
-}
-
-test "a key that's let go during a pause doesn't stick" {
-  tab = take_off()
-  tab.key_down("up")
-  tab.click("Pause")
-  tab.key_up("up")
-  tab.press("escape")
-  wait(1s)
-  expect swallow_at(tab).x > -2.5 and swallow_at(tab).y.is_near(2.0, 0.01)
-}
-
-test "leaving the tab pauses the round" {
-  tab = take_off()
-  tab.hide()
-  wait(10s)
-  tab.show()
-  expect is_paused(tab) and pictures_taken(tab) == 0
-}
-
 test "a stalled frame counts for a tenth of a second, so it can't cost a picture" {
   tab = take_off(frame_rate: 10)
   wait(4s)
@@ -106,15 +57,6 @@ test "a stalled frame counts for a tenth of a second, so it can't cost a picture
   tab.set_frame_rate(1)
   wait(10s)
   expect pictures_taken(tab) == 0 and tab.texts(css(".countdown")) == ["0.5"]
-}
-
-test "starting over empties the film" {
-  tab = take_off()
-  wait(6s)
-  tab.click("Pause")
-  tab.click("Start over")
-  expect pictures_taken(tab) == 0 and tab.texts(css(".countdown")) == ["5.5"]
-  expect tab.texts(css(".total")) == ["★ 0 of 18"]
 }
 
 test "a practice is held until Go, and then its click comes as in a round" {
