@@ -1,10 +1,6 @@
 import test_tabs { BrowserTab, css, open_tab, role, wait }
 
-import ./helpers {
-  album_words, expect_held_at, facing, finished, is_chosen, is_within_3_cm, leave_the_window,
-  move_pointer, numbers_in, on_stage, path_of, pictures_taken, place_of, practice, swallow_at,
-  take_off,
-}
+import ./helpers { album_words, expect_held_at, facing, finished, is_chosen, is_within_3_cm, leave_the_window, move_pointer, numbers_in, on_stage, path_of, pictures_taken, place_of, practice, swallow_at, take_off, the_ghost }
 
 with test_tabs
 
@@ -73,7 +69,7 @@ test "a practice is held until Go, and then its click comes as in a round" {
   tab.press_in("Go", "enter")
   wait(2900ms)
   expect tab.texts(css(".film b")) == ["Pip"] and tab.texts(css(".names.next")) == ["Pip"]
-  expect is_within_3_cm(on_stage(tab, ".bird-outline"), 1.72, 3.5)
+  expect is_within_3_cm(on_stage(tab, the_ghost), 1.72, 3.5)
   expect pictures_taken(tab) == 0 and button_top(tab, "pip") > 39.0
   wait(200ms)
   expect tab.texts(css(".award")) == ["☆☆☆ No bird"] and tab.count(css(".pip .flash")) == 1

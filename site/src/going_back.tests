@@ -1,10 +1,7 @@
 // "Back two seconds", as the page does it. The rule itself is tested in rules/rewind.tests.
 import test_tabs { BrowserTab, css, role, wait }
 
-import ./helpers {
-  expect_held_at, facing, finished, go_back, is_within_3_cm, leave_the_window, move_pointer,
-  on_stage, path_of, pictured_at, practice, swallow_at, take_off, transforms,
-}
+import ./helpers { expect_held_at, facing, finished, ghost_says, go_back, is_within_3_cm, leave_the_window, move_pointer, on_stage, path_of, pictured_at, practice, swallow_at, take_off, the_ghost, transforms }
 
 with test_tabs
 
@@ -110,8 +107,8 @@ test "the ghost, the picture and its practice go by what was flown after going b
   tab.key_down("left")
   tab.click("Go")
   wait(1s)
-  ghost = on_stage(tab, ".bird-outline")
-  expect tab.texts(css(".forecast text")) == ["★★★"]
+  ghost = on_stage(tab, the_ghost)
+  expect ghost_says(tab) == ["★★★"]
   wait(1600ms)
   tab.key_up("left")
   wait(16s)

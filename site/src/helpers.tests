@@ -1,5 +1,5 @@
 // Helpers that the page tests share.
-import test_tabs { BoundingBox, BrowserTab, css, open_tab, role, wait }
+import test_tabs { BrowserTab, css, open_tab, role, wait }
 
 import ./rules/camera { Pixel }
 import ./rules/flying { fly, pushing, tick_after, toward }
@@ -11,6 +11,8 @@ import ./rules/tourists { Tourist }
 
 // A desktop's window, and a phone's either way up.
 pub const window_sizes = [(1366, 768), (390, 800), (844, 390)]
+
+pub const the_ghost = ".action .bird-outline"
 
 // Where a drawing has been put. Its transform begins "translate(X Y)".
 pub fn place_of(tab: BrowserTab, selector: Str) -> Pixel {
@@ -90,6 +92,7 @@ pub fn leave_the_window(tab: BrowserTab) {
 }
 
 pub fn is_paused(tab: BrowserTab) -> Bool { tab.is_visible(role(:dialog, "Paused")) }
+pub fn ghost_says(tab: BrowserTab) -> List<Text> { tab.texts(css(".forecast text")) }
 pub fn pictures_taken(tab: BrowserTab) -> Int { tab.count(css(".film .stars")) }
 
 // Expects her to be waiting for Go at this place, with this countdown and this total in the bar.
@@ -108,16 +111,6 @@ pub fn is_chosen(tab: BrowserTab, outing: Str) -> Bool {
 
 pub fn album_words(tab: BrowserTab) -> List<Text> {
   tab.texts(css(".album header, .prints li, .album footer button"))
-}
-
-// Unlike `bounding_boxes`, this allows there to be none.
-pub fn boxes(tab: BrowserTab, selector: Str) -> List<BoundingBox> {
-  if tab.count(css(selector)) == 0 { [] } else { tab.bounding_boxes(css(selector)) }
-}
-
-pub fn words_cover_her(tab: BrowserTab) -> Bool {
-  her = tab.bounding_box(css(".action > .bird"))
-  boxes(tab, ".award").any(words => words.overlaps(her))
 }
 
 // Expects these to show whole, inside the window and inside the dialog or the bar that has them.

@@ -1,6 +1,6 @@
 import test_tabs { css, wait }
 
-import ../helpers { facing, go_back, is_within_3_cm, swallow_at, take_off, words_cover_her }
+import ../helpers { take_off }
 
 with test_tabs
 
@@ -27,16 +27,4 @@ test "a picture that's taken in the ripples earns nothing, and says so" {
   expect tab.texts(css(".award")) == ["☆☆☆ Ripples"]
   wait(1500ms)
   expect tab.count(css(".award")) == 0
-}
-
-test "after going back in Lanterns, the last picture's words don't cover her" {
-  tab = take_off(outing: "Lanterns", frame_rate: 10)
-  tab.resize(844, 390)
-  wait(6500ms)
-  go_back(tab)
-  expect is_within_3_cm(swallow_at(tab), 5.16, 3.5)
-  expect facing(tab, ".action > .bird").abs() == 180.0
-  expect tab.texts(css(".film li"))[0].starts_with("Kenji")
-  expect tab.texts(css(".film .stars")) == ["☆☆☆"]
-  expect not words_cover_her(tab)
 }

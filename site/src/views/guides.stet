@@ -21,10 +21,10 @@ const ring_seconds = 2.0
 const name_size = 28.0
 
 // The places that serve one tourist, or all of those who click together.
-data Patch { tourists: List<Tourist>, path: Text, top: Point? }
+pub data Patch { tourists: List<Tourist>, path: Text, top: Point? }
 
 // The highest is drawn first, so that the top of each, where its name goes, isn't under another.
-fn patches_of(plan: Plan) -> List<Patch> {
+pub fn patches_of(plan: Plan) -> List<Patch> {
   owners = Tourist.all.map(tourist => List.filled(1, tourist)) + plan.companies()
   unsorted = owners.map(tourists => {
     spots = shared_spots(plan, tourists)
@@ -101,7 +101,7 @@ fn Patch.names_drop(self) -> F64 {
   if @tourists.size > 1 { -0.8 } else { 0.9 }
 }
 
-fn rooms_for_names(patches: [Patch], tourists: [Tourist]) -> List<Area> {
+pub fn rooms_for_names(patches: [Patch], tourists: [Tourist]) -> List<Area> {
   patch = patches.first_where(patch => patch.tourists == tourists) else return []
   top = spectator.project(patch.top else return [])
   names = tourists.map(tourist => tourist.title).join(" and ")

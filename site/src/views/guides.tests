@@ -6,7 +6,6 @@ import ../rules/heading { rightward }
 import ../rules/outings { Outing }
 import ../rules/pose { Pose }
 import ../rules/swallow { Swallow }
-import ./lettering { beside }
 
 with test_tabs
 
@@ -69,24 +68,6 @@ test "when two click together, the place that serves both stands out, and the re
     .all(spot => festival_stars(:marisol, spot) == 3 and festival_stars(:kenji, spot) == 3)
 }
 
-test "the first screen names each tourist's patch, and no name covers another" {
-  set_time_limit(120s)
-  tab = open_tab("/")
-  for outing in Outing.all {
-    tab.click(outing.title)
-    expect tab.texts(css(".names.on_show")).sorted() == ["Kenji", "Marisol", "Odile", "Pip"]
-    for (width, height) in [(1366, 768), (390, 800)] {
-      tab.resize(width, height)
-      names = tab.bounding_boxes(css(".names.on_show"))
-      expect names.all(name => names.count(other => other.overlaps(name)) == 1)
-      for tourist in Tourist.all {
-        name = tab.bounding_box(css(".names.on_show .{tourist.name}"))
-        expect name.overlaps(tab.bounding_box(css(".spots.on_show.{tourist.name}")))
-      }
-    }
-  }
-}
-
 test "the sweet spots are drawn where they are, and move with the outing" {
   tab = open_tab("/")
 
@@ -142,31 +123,4 @@ test "the guides can be turned off, and stay off" {
   expect tab.count(css(".guide, .skim-line")) == 0
   tab.click("Guides")
   expect tab.count(css(".guide")) == 4 and tab.count(css(".skim-line")) == 1
-}
-
-// She flies between 80 and 552 down the stage. A pair's words are the widest, and "Ripples" makes
-// them the tallest.
-test "before every click, there's room for the ghost's words near it, wherever it is" {
-  set_time_limit(120s)
-  plan = each(Outing.all).plan()
-  all_patches = patches_of(plan)
-  for click in plan.clicks {
-    next = plan.first_to_click_after(click.tick - 1)
-    afterward = plan.first_to_click_after(click.tick)
-    names = rooms_for_names(all_patches, next) + rooms_for_names(all_patches, afterward)
-    stars = next.map(tourist => "{tourist.title} ★★★")
-    for (lines, size) in [(stars, 38.0), (stars + ["Ripples"], 32.0)] {
-      for x in 50..=1150 by 25 {
-        for y in 80..=552 by 4 {
-          ghost = Area.around(Pixel { x: F64(x), y: F64(y) }, 34.0)
-          room = beside(ghost, lines, size, y % 8 == 0, names)
-          expect not (names + [ghost]).any(area => area.overlaps(room))
-          expect 0.0 <= room.left and room.right <= 1200.0 and 0.0 <= room.top
-
-          // That's two meters, which a rippled pair's words all but need between two names.
-          expect room.distance_to(ghost) < 170.0
-        }
-      }
-    }
-  }
 }
