@@ -1,6 +1,10 @@
 import test_tabs { BrowserTab, css, open_tab, role, wait }
 
-import ./helpers { album_words, expect_held_at, facing, finished, is_chosen, is_within_3_cm, leave_the_window, move_pointer, numbers_in, on_stage, path_of, pictures_taken, place_of, practice, swallow_at, take_off, the_ghost }
+import ./helpers {
+  album_words, expect_held_at, facing, finished, is_chosen, is_within_3_cm, leave_the_window,
+  move_pointer, numbers_in, on_stage, path_of, pictures_taken, place_of, practice, swallow_at,
+  take_off, the_ghost,
+}
 
 with test_tabs
 

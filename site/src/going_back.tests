@@ -1,7 +1,11 @@
 // "Back two seconds", as the page does it. The rule itself is tested in rules/rewind.tests.
 import test_tabs { BrowserTab, css, role, wait }
 
-import ./helpers { expect_held_at, facing, finished, ghost_says, go_back, is_within_3_cm, leave_the_window, move_pointer, on_stage, path_of, pictured_at, practice, swallow_at, take_off, the_ghost, transforms }
+import ./helpers {
+  expect_held_at, facing, finished, ghost_says, go_back, is_within_3_cm, leave_the_window,
+  move_pointer, on_stage, path_of, pictured_at, practice, swallow_at, take_off, the_ghost,
+  transforms,
+}
 
 with test_tabs
 

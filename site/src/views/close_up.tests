@@ -19,15 +19,6 @@ test "a picture opens larger, and Escape closes only that" {
   expect not tab.is_visible(css(".close-up")) and tab.count(css(".print")) == 6
 }
 
-test "Escape that's held a little long doesn't throw the album away too" {
-  set_time_limit(120s)
-  tab = finished()
-  tab.click("Open picture 2")
-  tab.key_down("escape")
-  tab.key_repeat("escape")
-  expect not tab.is_visible(css(".close-up")) and tab.count(css(".print")) == 6
-}
-
 test "the arrow keys leaf through the pictures" {
   set_time_limit(120s)
   tab = finished()

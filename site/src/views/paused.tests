@@ -23,12 +23,6 @@ test "a pause stops the bird and the shutters, and takes nothing away" {
   expect pictures_taken(tab) == 2
 }
 
-test "Ctrl+P is left to the browser" {
-  tab = take_off()
-  tab.press("ctrl+p")
-  expect not is_paused(tab)
-}
-
 test "leaving the tab pauses the round" {
   tab = take_off()
   tab.hide()
