@@ -16,6 +16,15 @@ test "the first screen says what to do, and Enter takes off" {
   expect tab.is_visible("Pause") and not tab.is_visible(css("h1"))
 }
 
+test "Enter, with nothing else touched, ends in the album that the README promises" {
+  set_time_limit(120s)
+  tab = open_tab("/")
+  tab.set_frame_rate(10)
+  tab.press("enter")
+  wait(30s)
+  expect tab.texts(css(".album h2, .score")) == ["First light", "★ 7 of 18"]
+}
+
 type Screen =
   | square
   | round

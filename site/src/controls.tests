@@ -1,7 +1,8 @@
-import test_tabs { BrowserTab, css, open_blank_tab, open_tab, role, wait }
+import test_tabs { BrowserTab, becomes_true, css, open_blank_tab, open_tab, role, wait }
 
 import ./helpers {
-  finished, is_paused, leave_the_window, move_pointer, put_finger, swallow_at, take_off,
+  finished, is_paused, is_within_3_cm, leave_the_window, move_pointer, put_finger, swallow_at,
+  take_off,
 }
 import ./rules/heading { Heading, rightward }
 import ./rules/swallow { Swallow }
@@ -75,6 +76,25 @@ test "she flies to the pointer, but can't stop there" {
   expect distances[arrival..].any(distance => distance > 1.0)
 }
 
+test "opposite keys cancel, and the pointer waits until they're let go" {
+  tab = take_off(frame_rate: 10)
+  for key in ["left", "right"] { tab.key_down(key) }
+  move_pointer(tab, 0.0, 5.0)
+  wait(1s)
+  expect is_within_3_cm(swallow_at(tab), -1.9, 2.0)
+  for key in ["left", "right"] { tab.key_up(key) }
+  wait(1s)
+  expect swallow_at(tab).y > 3.5
+}
+
+test "a tap of a key drops the pointer" {
+  tab = take_off(frame_rate: 10)
+  move_pointer(tab, 0.0, 5.0)
+  tab.press("right")
+  wait(1s)
+  expect is_within_3_cm(swallow_at(tab), -1.9, 2.0)
+}
+
 test "a finger steers her too" {
   tab = open_blank_tab()
   tab.add_touch_screen()
@@ -92,6 +112,18 @@ test "while she warms up she flies by herself, until the player takes over" {
   tab.key_down("down")
   wait(2s)
   expect swallow_at(tab).y < 0.5
+}
+
+test "she flies by herself again once an outing is chosen, or the window is left" {
+  tab = open_tab("/")
+  tab.set_frame_rate(10)
+  is_choosing = each(true, false)
+  move_pointer(tab, -5.0, 1.2)
+  wait(3s)
+  expect swallow_at(tab).x < -3.0
+  if is_choosing { tab.click("Balloons") } else { leave_the_window(tab) }
+  wait(3s)
+  expect swallow_at(tab).y > 2.5 and swallow_at(tab).x > -3.0
 }
 
 table Key | x: F64 | y: F64 {
@@ -186,6 +218,16 @@ test "a key that's pressed in the album or a close-up steers her when she flies 
   tab.click("Fly again")
   wait(1s)
   expect swallow_at(tab).x.is_near(-4.25, 0.02) and swallow_at(tab).y > 3.5
+}
+
+test "in an album, the arrow keys scroll" {
+  set_time_limit(120s)
+  tab = finished(outing: "Lanterns")
+  tab.resize(844, 390)
+  tab.focus("Open picture 1")
+  top = tab.bounding_box("Open picture 1").y
+  tab.press("down")
+  expect becomes_true(2s, () => tab.bounding_box("Open picture 1").y < top - 20.0)
 }
 
 test "after a pause or a take-off, the pointer is ignored until it moves" {

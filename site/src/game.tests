@@ -151,3 +151,25 @@ test "a practice begins with the ripples, the rings and her trail as they were" 
     (numbers_in(path_of(tab, ".trail[stroke-width='2']")), place_of(tab, ".action > .bird"))
   expect trail.size == 60 and trail[58..] == [her.x, her.y]
 }
+
+test "after a practice from the last album, the chosen outing takes off with no Go" {
+  set_time_limit(120s)
+  tab = finished()
+  tab.click("Back to the square")
+  tab.click("Lanterns")
+  tab.click("Last album")
+  practice(tab, 1)
+  tab.click("Go")
+  wait(4600ms)
+  expect tab.texts(css(".take .stars")) == ["★★★", "★★★"]
+
+  tab.click("Back to the album")
+  expect tab.texts(css(".album h2, .score")) == ["First light", "★ 7 of 18"]
+  expect tab.count(css(".game.at-dawn")) == 1
+  tab.press("escape")
+  expect is_chosen(tab, "Lanterns") and tab.count(css(".game.at-dusk")) == 1
+
+  tab.click("Take off")
+  wait(1s)
+  expect tab.texts(css(".countdown")) == ["2.9"] and tab.texts(css(".total")) == ["★ 0 of 36"]
+}

@@ -189,3 +189,20 @@ test "after going back, only Go sets her off, and it drops the pointer" {
   wait(500ms)
   expect swallow_at(tab).y > 2.3
 }
+
+test "going back after the last click holds her, and the album waits for Go" {
+  tab = take_off(frame_rate: 10)
+  wait(29s)
+  go_back(tab)
+  wait(5s)
+  expect is_within_3_cm(swallow_at(tab), -1.35, 4.99)
+  expect tab.count(css(".countdown, .award, .album")) == 0
+
+  tab.click("Go")
+  expect tab.texts(css(".award")) == ["☆☆☆ No bird"]
+  wait(1400ms)
+  expect not tab.is_visible(css(".album"))
+  wait(200ms)
+  expect tab.count(css(".print")) == 6 and tab.texts(css(".score")) == ["★ 7 of 18"]
+  expect not tab.is_visible("Your best yet")
+}

@@ -37,6 +37,29 @@ test "a patch's name is drawn over the gold disc" {
   expect tab.count(css(".foreseen ~ .names")) == 4 and tab.count(css(".names ~ .foreseen")) == 0
 }
 
+type Side = above | below | left
+
+// The side of the ghost that its words are wholly on.
+fn side_of_its_words(tab: BrowserTab) -> Side? {
+  (ghost, said) = (tab.bounding_box(css(the_ghost)), tab.bounding_box(css(".forecast")))
+  if said.y + said.height <= ghost.y { return :above }
+  if said.y >= ghost.y + ghost.height { return :below }
+  if said.x + said.width <= ghost.x { :left } else { none }
+}
+
+test "the ghost's stars go above it, beside it or below it" {
+  set_time_limit(120s)
+  tab = take_off(frame_rate: 10)
+  (width, height) = each((1366, 768), (844, 390))
+  tab.resize(width, height)
+  wait(4s)
+  expect ghost_says(tab) == ["★★★"] and side_of_its_words(tab) == :above
+  wait(5s)
+  expect ghost_says(tab) == ["★★☆"] and side_of_its_words(tab) == :left
+  wait(4500ms)
+  expect ghost_says(tab) == ["☆☆☆"] and side_of_its_words(tab) == :below
+}
+
 test "from under a patch's name, its stars keep clear of the name" {
   set_time_limit(180s)
   tab = take_off(frame_rate: 10)
@@ -146,6 +169,28 @@ test "wherever the ghost is, nothing covers its words or the next click's names"
       }
     }
   }
+}
+
+test "a picture's words give way to the next ghost, and come back if the guides are turned off" {
+  tab = take_off(outing: "Lanterns", frame_rate: 10)
+  wait(24800ms)
+  expect tab.texts(css(".award")) == ["★★★ Only in the reflection"]
+  wait(600ms)
+  expect tab.count(css(".award")) == 0 and tab.count(css(the_ghost)) == 1
+  tab.click("Guides")
+  expect tab.texts(css(".award")) == ["★★★ Only in the reflection"]
+  expect tab.count(css(the_ghost)) == 0
+  wait(400ms)
+  expect tab.count(css(".award")) == 0
+}
+
+test "a pair's pictures get a line each, with the second above the first" {
+  set_time_limit(120s)
+  tab = take_off(outing: "The festival", frame_rate: 10)
+  wait(20500ms)
+  expect tab.texts(css(".award")) == ["☆☆☆ No bird", "★☆☆ A feather"]
+  [first, second] = boxes(tab, ".award") else panic("there aren't two")
+  expect second.y < first.y and not second.overlaps(first)
 }
 
 fn words_cover_her(tab: BrowserTab) -> Bool {

@@ -1,8 +1,8 @@
 import test_tabs { BrowserTab, css, open_blank_tab, open_tab, role, wait }
 
 import ../helpers {
-  expect_fits, expect_held_at, finished, is_paused, leave_the_window, pictures_taken, practice,
-  put_finger, swallow_at, take_off,
+  expect_fits, expect_held_at, finished, go_back, is_paused, leave_the_window, pictures_taken,
+  practice, put_finger, swallow_at, take_off,
 }
 
 with test_tabs
@@ -21,6 +21,42 @@ test "a pause stops the bird and the shutters, and takes nothing away" {
   expect pictures_taken(tab) == 1
   wait(1500ms)
   expect pictures_taken(tab) == 2
+}
+
+test "Shift and P pauses too, and P doesn't end the pause" {
+  tab = take_off(frame_rate: 10)
+  wait(1s)
+  tab.press("shift+p")
+  expect is_paused(tab)
+  tab.press("p")
+  wait(1s)
+  expect is_paused(tab) and tab.texts(css(".countdown")) == ["4.5"]
+}
+
+test "P does nothing on the first screen or in an album" {
+  is_in_album = each(false, true)
+  tab = if is_in_album { finished() } else { open_tab("/") }
+  before = tab.screen()
+  tab.press("p")
+  expect not is_paused(tab) and tab.screen() == before
+}
+
+test "Back to the square gives up a round, even one that has all its pictures or is held" {
+  tab = take_off(frame_rate: 10)
+  wait(29s)
+  tab.press("p")
+  tab.click("Back to the square")
+  expect tab.texts(css(".outing small"))[0] == "6 pictures" and not tab.is_visible("Last album")
+
+  tab.click("Take off")
+  wait(3s)
+  go_back(tab)
+  tab.press("p")
+  tab.click("Back to the square")
+
+  // Left to fly straight, she'd stay 2 m up.
+  wait(2s)
+  expect not tab.is_visible("Go") and swallow_at(tab).y > 2.5
 }
 
 test "leaving the tab pauses the round" {
