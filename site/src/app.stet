@@ -27,7 +27,7 @@ claim before saved.record(_, stars) {
   Round.is_over returned true and (any Round.stars returned earned { stars == earned })
 }
 
-// A practice neither saves a score nor replaces the last album.
+// A practice never saves a score. That it leaves the last album alone is left to the tests.
 claim before game.finish() { game.practice is none }
 claim never uses saved.record except [game.finish]
 

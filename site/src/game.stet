@@ -170,12 +170,12 @@ fn tick() {
   wish = if is_touring {
     tour.wish(@round)
   } else {
-    controls.steering().wish(@round.swallow.position())
+    controls.steering().wish(@round.instant.swallow.position())
   }
 
   (pictures_before, was_rippled) = (@round.album.size, @round.is_rippled())
   @round.advance(wish)
-  @wake.follow(@round.swallow, @round.tick)
+  @wake.follow(@round.instant.swallow, @round.tick)
   if @phase == :flying { @flight.follow(@round) }
 
   if @round.is_rippled() and not was_rippled { sound.splash() }

@@ -105,7 +105,7 @@ test "she and her mirror image are drawn through the points that she's judged by
 
   var round = Round(Outing.dusk.plan())
   fly(edit round, until: tick_after(tenths), steering: pushing(x, y))
-  landmarks = round.swallow.pose().landmarks()
+  landmarks = round.instant.swallow.pose().landmarks()
   mirrored = landmarks.map(landmark => landmark.mirrored())
 
   expect_drawn_through(tab, ".action > .bird", spectator, landmarks)

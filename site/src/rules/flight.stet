@@ -7,9 +7,9 @@ pub type Flight { pub readonly first_tick: Size, first_wake: Wake, instants: Lis
 
 // It begins with the round as it is now. One that's taken up partway already has a wake.
 pub fn Flight.new(round: Round, wake: Wake = Wake()) -> Flight {
-  claim identical(result.at(round.tick), some(round.instant()))
+  claim identical(result.at(round.tick), some(round.instant))
 
-  Flight { first_tick: round.tick, first_wake: wake, instants: [round.instant()] }
+  Flight { first_tick: round.tick, first_wake: wake, instants: [round.instant] }
 }
 
 // This has to be called after each of the round's ticks.
@@ -17,12 +17,12 @@ pub fn Flight.follow(edit self, round: Round) {
   require round.tick == @first_tick + @instants.size
 
   // The round's instant is kept under its own tick, and no other tick's changes.
-  claim identical(@at(round.tick), some(round.instant()))
+  claim identical(@at(round.tick), some(round.instant))
   claim every tick: Int {
     tick == round.tick or identical(@at(tick), (old self).at(tick))
   }
 
-  @instants.push(round.instant())
+  @instants.push(round.instant)
 }
 
 pub fn Flight.forget_after(edit self, last_tick: Int) {

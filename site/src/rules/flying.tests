@@ -17,7 +17,8 @@ pub fn fly(edit round: Round, until: Int? = none, steering: Steering = hands_off
   while not has_reached(round, until) {
     round.advance(match steering {
       :push(push) => Heading.along(push.x, push.y)
-      :toward(target) => Heading.along(target.x - round.swallow.x, target.y - round.swallow.y)
+      :toward(target) =>
+        Heading.along(target.x - round.instant.swallow.x, target.y - round.instant.swallow.y)
     })
   }
 }

@@ -25,13 +25,13 @@ pub fn foresee(round: Round, steering: Steering) -> Ghost? {
   click = try round.plan.first_click_after(round.tick)
   if click - round.tick > foresight_ticks { return none }
 
-  var ahead = round.instant()
+  var ahead = round.instant
   var path: List<Point> = [ahead.swallow.position()]
   for tick in round.tick..click {
     invariant if left_alone(round, steering, tick - round.tick) is some(real) {
       real.tick == tick
         and identical(real.plan, round.plan)
-        and identical(real.instant(), ahead)
+        and identical(real.instant, ahead)
         and if tick < click {
           identical(real.album, round.album)
         } else {
@@ -54,6 +54,6 @@ pub fn foresee(round: Round, steering: Steering) -> Ghost? {
 fn left_alone(start: Round, steering: Steering, ticks: Int) -> Round? {
   if ticks <= 0 { return copy start }
   var round = try left_alone(start, steering, ticks - 1)
-  round.advance(steering.wish(round.swallow.position()))
+  round.advance(steering.wish(round.instant.swallow.position()))
   round
 }

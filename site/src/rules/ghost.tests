@@ -19,10 +19,10 @@ test "the ghost never lies, about her way there or about the pictures" {
     fly(edit round, until: click - 1 - rng.below(480), steering: earlier_steering)
     (steering, taken) = (any_steering(edit rng), round.album.size)
     ghost = foresee(round, steering) else panic("there's no ghost at tick {round.tick}")
-    var path: List<Point> = [round.swallow.position()]
+    var path: List<Point> = [round.instant.swallow.position()]
     while round.tick < click {
       fly(edit round, until: round.tick + 1, steering: steering)
-      path.push(round.swallow.position())
+      path.push(round.instant.swallow.position())
     }
 
     expect ghost.path == path and ghost.photos == round.album[taken..]

@@ -14,7 +14,7 @@ pub data Start { round: Round, wake: Wake }
 pub fn Start.new(plan: Plan, flight: Flight, click_tick: Int) -> Start {
   // It's three seconds before the click, with her and the water exactly as they were.
   claim result.round.tick == click_tick - 720
-  claim identical(flight.at(click_tick - 720), some(result.round.instant()))
+  claim identical(flight.at(click_tick - 720), some(result.round.instant))
 
   // Only that click comes, or both of a pair, with the same props and frames.
   claim identical(result.round.plan, Plan {
@@ -35,7 +35,7 @@ pub fn gives_the_same_pictures(
   flight: Flight,
   wishes: [Heading?],
 ) -> ProofOnly<Bool> {
-  proved require wishes.size == 720 and identical(flight.at(round.tick), some(round.instant()))
+  proved require wishes.size == 720 and identical(flight.at(round.tick), some(round.instant))
   claim result
 
   (plan, first_tick) = (copy round.plan, round.tick)
@@ -44,7 +44,7 @@ pub fn gives_the_same_pictures(
   for i in 0..719 {
     invariant real.tick == first_tick + i and again.tick == real.tick
     invariant identical(real.plan, plan) and identical(again.plan, its_plan)
-    invariant identical(again.instant(), real.instant()) and again.album.is_empty()
+    invariant identical(again.instant, real.instant) and again.album.is_empty()
 
     real.advance(wishes[i])
     again.advance(wishes[i])

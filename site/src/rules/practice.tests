@@ -16,7 +16,7 @@ test "steered as its round was, a practice of any click gives the very same pict
 
     round.advance(wish)
     flight.follow(round)
-    wake.follow(round.swallow, round.tick)
+    wake.follow(round.instant.swallow, round.tick)
     wishes.push(wish)
     wakes.push(wake)
   }

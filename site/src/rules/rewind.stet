@@ -15,7 +15,7 @@ pub fn go_back(edit round: Round, edit flight: Flight) {
     or (any click in round.plan.clicks { click.tick == round.tick })
 
   // She and the water are just as the flight kept them.
-  claim identical(some(round.instant()), (old flight).at(round.tick))
+  claim identical(some(round.instant), (old flight).at(round.tick))
 
   // No picture is lost or changed, and no click that has come will come again.
   claim identical(round.album, old round.album) and identical(round.plan, old round.plan)
@@ -50,13 +50,13 @@ pub fn gives_the_same_round(
   take flight: Flight,
   wishes: [Heading?],
 ) -> ProofOnly<Bool> {
-  proved require identical(flight.at(round.tick), some(round.instant()))
+  proved require identical(flight.at(round.tick), some(round.instant))
   claim result
 
   spec then = round
   for wish in wishes {
     invariant round.tick >= then.tick and identical(round.plan, then.plan)
-    invariant identical(flight.at(then.tick), some(then.instant()))
+    invariant identical(flight.at(then.tick), some(then.instant))
     invariant round.album.size >= then.album.size
       and identical(round.album[..then.album.size], then.album)
 

@@ -26,7 +26,7 @@ test "it goes back two seconds, but not beyond the take-off or a picture" {
   var flight = record_flight(edit round, until: from)
   go_back(edit round, edit flight)
   expect round.tick == to and round.album.size == pictures
-  expect flight.at(to) == round.instant() and flight.at(to + 1) is none
+  expect flight.at(to) == round.instant and flight.at(to + 1) is none
 }
 
 // The plain way is to keep a copy of everything at every tick, and to step back through those.
@@ -49,9 +49,9 @@ fn fly_fitfully(start: Round, first_wake: Wake, edit rng: random.Rng) -> Flight 
     steering = Steering.push(Point { x: F64(rng.below(3) - 1), y: F64(rng.below(3) - 1) })
     (ghost, taken) = (foresee(round, steering), round.album.size)
     for _ in 0..rng.below(500) {
-      round.advance(steering.wish(round.swallow.position()))
+      round.advance(steering.wish(round.instant.swallow.position()))
       flight.follow(round)
-      wake.follow(round.swallow, round.tick)
+      wake.follow(round.instant.swallow, round.tick)
       history.push(Snapshot { round, wake })
     }
 

@@ -12,13 +12,11 @@ const closing_ticks = 3 * ticks_a_second / 2
 pub type Round {
   pub readonly plan: Plan,
   pub readonly tick: Int,
-  pub readonly swallow: Swallow,
-  pub readonly ticks_until_calm: Int,
+  pub readonly instant: Instant,
   pub readonly album: List<Photo>,
 }
   // There's exactly one picture for each click so far.
   claim @album.size == @plan.clicks.count(click => click.tick <= @tick)
-  claim 0 <= @ticks_until_calm <= ripple_ticks
   // Every picture has the props and the framing that were settled for this round.
   claim every photo in @album {
     identical(photo.props, @plan.props)
@@ -28,28 +26,25 @@ pub type Round {
 pub fn Round.new(plan: Plan) -> Round {
   claim identical(result.plan, plan) and result.tick == 0
   claim result.album.is_empty() and result.stars() == 0 and not result.is_rippled()
-  claim not result.swallow.may_skim
+  claim not result.instant.swallow.may_skim
 
-  Round { plan, tick: 0, swallow: Swallow(-5.0, 2.0, rightward), ticks_until_calm: 0, album: [] }
+  instant = Instant { swallow: Swallow(-5.0, 2.0, rightward), ticks_until_calm: 0 }
+  Round { plan, tick: 0, instant, album: [] }
 }
 
 // A round that's taken up partway, before any of its clicks.
 pub fn Round.resumed(plan: Plan, tick: Int, from: Instant) -> Round {
   require plan.clicks.all(click => click.tick > tick)
   claim identical(result.plan, plan) and result.tick == tick and result.album.is_empty()
-  claim identical(result.instant(), from)
+  claim identical(result.instant, from)
 
-  Round { plan, tick, swallow: from.swallow, ticks_until_calm: from.ticks_until_calm, album: [] }
-}
-
-pub fn Round.instant(self) -> Instant {
-  Instant { swallow: @swallow, ticks_until_calm: @ticks_until_calm }
+  Round { plan, tick, instant: from, album: [] }
 }
 
 pub fn Round.is_rippled(self) -> Bool {
-  claim result == (@ticks_until_calm != 0)
+  claim result == (@instant.ticks_until_calm != 0)
 
-  @ticks_until_calm > 0
+  @instant.ticks_until_calm > 0
 }
 
 pub fn Round.is_over(self) -> Bool {
@@ -68,15 +63,16 @@ pub fn Round.viewfinder(self, tourist: Tourist) -> Photo {
   claim (result.framing == :close) == @plan.zoomed_in.has(tourist)
 
   // Her angle and her wings decide the stars too, so it has her whole pose.
-  claim identical(result.bird.position, @swallow.position())
-  claim identical(result.bird, @swallow.pose())
+  claim identical(result.bird, @instant.swallow.pose())
   claim identical(result.props, @plan.props) and result.is_rippled == @is_rippled()
 
-  @instant().photo(@plan, tourist)
+  @instant.photo(@plan, tourist)
 }
 
 // Lets one tick pass.
 pub fn Round.advance(edit self, wish: Heading?) {
+  spec before = old @instant.swallow
+  spec calm_in = old @instant.ticks_until_calm
   spec clicking = (old @plan).clicks.filter(click => click.tick == old @tick + 1)
   claim @tick == old @tick + 1 and identical(@plan, old @plan)
 
@@ -89,23 +85,21 @@ pub fn Round.advance(edit self, wish: Heading?) {
 
   // She flies for just one tick, as she's steered. Whatever the player wishes, she neither hovers
   // nor jumps.
-  claim identical(@swallow, flown(old @swallow, wish))
-  claim (@swallow.x - old @swallow.x).abs() >= 0.006 or (@swallow.y - old @swallow.y).abs() >= 0.006
-  claim (@swallow.x - old @swallow.x).abs() <= 0.025
-    and (@swallow.y - old @swallow.y).abs() <= 0.025
+  claim identical(@instant.swallow, flown(before, wish))
+  claim (@instant.swallow.x - before.x).abs() >= 0.006
+    or (@instant.swallow.y - before.y).abs() >= 0.006
+  claim (@instant.swallow.x - before.x).abs() <= 0.025
+    and (@instant.swallow.y - before.y).abs() <= 0.025
 
   // A skim ripples the water for everyone, and nothing else does.
-  claim if @swallow.is_skimming() {
+  claim if @instant.swallow.is_skimming() {
     every tourist: Tourist { @viewfinder(tourist).stars() == 0 }
   }
 
-  claim @ticks_until_calm
-    == if @swallow.is_skimming() { ripple_ticks } else { max(old @ticks_until_calm - 1, 0) }
+  claim @instant.ticks_until_calm
+    == if @instant.swallow.is_skimming() { ripple_ticks } else { max(calm_in - 1, 0) }
 
-  next = @instant().next(wish)
-  @swallow = next.swallow
-  @ticks_until_calm = next.ticks_until_calm
-
+  @instant = @instant.next(wish)
   now = @tick + 1
   taken = @plan.clicks.filter(click => click.tick == now).map(click => @viewfinder(click.tourist))
   @album.append(taken)
@@ -118,8 +112,7 @@ pub fn Round.return_to(edit self, tick: Int, then: Instant) {
   require @plan.clicks.all(click => click.tick <= tick or click.tick > @tick)
 
   @tick = tick
-  @swallow = then.swallow
-  @ticks_until_calm = then.ticks_until_calm
+  @instant = then
 }
 
 spec fn flown(start: Swallow, wish: Heading?) -> Swallow {

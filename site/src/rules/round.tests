@@ -42,8 +42,8 @@ test "the round ends a second and a half after the last click" {
 
 test "a skim spoils everyone's reflection, until two and a half seconds after she's left" {
   var round = round_with([])
-  while not round.swallow.is_skimming() { round.advance(Heading.along(0.2, -1.0)) }
-  while round.swallow.is_skimming() { round.advance(Heading.along(0.2, 1.0)) }
+  while not round.instant.swallow.is_skimming() { round.advance(Heading.along(0.2, -1.0)) }
+  while round.instant.swallow.is_skimming() { round.advance(Heading.along(0.2, 1.0)) }
   fly(edit round, until: round.tick + 598, steering: pushing(0.2, 1.0))
   expect Tourist.all.all(tourist => round.viewfinder(tourist).water() == :absent(:ripples))
   fly(edit round, until: round.tick + 1)

@@ -54,7 +54,9 @@ test "each miss is the nearest chance that its viewfinder showed, whatever the s
       target = Point { x: 8.0 * rng.float() - 4.0, y: 0.8 + 4.0 * rng.float() }
     }
 
-    round.advance(Heading.along(target.x - round.swallow.x, target.y - round.swallow.y))
+    round.advance(
+      Heading.along(target.x - round.instant.swallow.x, target.y - round.instant.swallow.y)
+    )
     flight.follow(round)
     for tourist in Tourist.all {
       if round.viewfinder(tourist).stars() == 3 { chances[Int(tourist)].push(round.tick) }
@@ -71,7 +73,7 @@ test "halfway between two chances, the earlier is taken" {
   // Circling under a pointer, she passes through Kenji's patch again and again.
   var round = Round(Plan {}), flight = Flight(round), chances = List<Int>()
   for _ in 0..3000 {
-    round.advance(Heading.along(1.0 - round.swallow.x, 3.0 - round.swallow.y))
+    round.advance(Heading.along(1.0 - round.instant.swallow.x, 3.0 - round.instant.swallow.y))
     flight.follow(round)
     if round.viewfinder(:kenji).stars() == 3 { chances.push(round.tick) }
   }

@@ -169,7 +169,7 @@ view ClosingRing(tourist: Tourist) {
 
   <circle
     class="closing"
-    transform="translate({coordinates(spectator.project(game.round.swallow.position()))})"
+    transform="translate({coordinates(spectator.project(game.round.instant.swallow.position()))})"
     r={(28.0 + 50.0 * seconds).to_fixed(1)}
     opacity={min(1.0, 1.5 * (ring_seconds - seconds)).to_fixed(2)}
   />

@@ -61,7 +61,7 @@ view Backdrop() {
 }
 
 view Action() {
-  live pose = game.round.swallow.pose()
+  live pose = game.round.instant.swallow.pose()
 
   <svg
     class="action"
