@@ -43,7 +43,7 @@ fn listen_for_pause_keys() {
   window.on_keydown(event => {
     is_shortcut = event.ctrl_key or event.meta_key or event.alt_key
     is_pause_key = event.key is "Escape" | "p" | "P" and not is_shortcut and not event.repeat
-    if is_pause_key and game.phase == :flying {
+    if is_pause_key and game.screen is :flying(_) | :held(_) {
       event.prevent_default()
       game.pause()
     }
@@ -52,7 +52,7 @@ fn listen_for_pause_keys() {
 
 view Page() {
   // Every picture shares one drawing of the sky, so the whole page takes an open album's light.
-  live lit_as = game.on_show?.outing else game.staged
+  live lit_as = game.open_album?.outing else game.staged
 
   <main
     class="game light at-{@lit_as.name}"
@@ -64,13 +64,13 @@ view Page() {
       <defs><town.Drawings/><bird.Drawings/><picture.Drawings/></defs>
     </svg>
     <Stage/>
-    if game.phase == :warming_up { <Welcome/> }
+    if game.is_warming_up { <Welcome/> }
     for tourist in Tourist.all { <Viewfinder tourist={tourist}/> }
     <Bar/>
     <tooltips.Tooltips/>
-    if game.phase == :paused { <Paused/> }
-    if game.on_show is some(finished) { <Album finished={finished}/> }
-    if game.practice is some(practice) and game.retakes is some(retakes) {
+    if game.screen is :paused(_, _) { <Paused/> }
+    if game.open_album is some(finished) { <Album finished={finished}/> }
+    if game.screen is :comparison(practice, retakes) {
       <Comparison originals={practice.originals} retakes={retakes}/>
     }
   </main>

@@ -17,8 +17,20 @@ import ./sound
 // The beeps come this long before a click, so that the three fall on a beat.
 const ticks_of_warning = [ticks_a_second, ticks_a_second / 2]
 
-// While she warms up, the viewfinders work but nobody clicks.
-pub type Phase = warming_up | flying | paused | finished
+// Which screen is showing. A practice is held, flown and paused just as a round is, and in a round
+// `practice` is none.
+pub type Screen =
+  // She warms up here. The viewfinders work, but nobody clicks.
+  | square
+  // She waits for "Go" at the start of each try at a practice, and after going back.
+  | held(practice: Practice?)
+  | flying(practice: Practice?)
+  | paused(practice: Practice?, was_held: Bool)
+  // A round ends in its album, and a try at a practice in a comparison.
+  | album
+  | comparison(practice: Practice, retakes: List<Shot>)
+  // This is the last album again, with the square behind it.
+  | reopened_album
 
 // A round that was flown to its end, and whether it did better than every earlier one.
 pub data Finished {
@@ -32,36 +44,28 @@ pub data Finished {
 // Another go at one click of the last album, which took these pictures.
 pub data Practice { outing: Outing, start: Start, originals: List<Shot> }
 
-pub var phase = Phase.warming_up
+pub var screen = Screen.square
 pub var outing = Outing.dawn
+pub var last_finished: Finished? = none
+
+// What's on the stage, whether that's a warm-up, a round or a practice.
 pub var round = warm_up(Outing.dawn)
 pub var wake = Wake()
 
 // A warm-up has no end, so its flight isn't kept.
 var flight = Flight(@round)
 
-pub var last_finished: Finished? = none
-var is_looking_back = false
+pub live is_warming_up = @screen is :square | :reopened_album
+pub live is_held = @screen is :held(_) | :paused(_, true)
+live is_moving = @screen is :square | :flying(_)
 
-// During a practice, the round and its phases are the practice's.
-pub var practice: Practice? = none
-
-// She waits for "Go" at the start of each try at a practice, and after going back.
-pub var is_held = false
-
-// The round whose album is open, either as it ends or later, from the square.
-pub live on_show = if (@phase == :finished and @practice is none) or @is_looking_back {
-  @last_finished
-} else {
-  none
+pub live practice = match @screen {
+  :held(practice) | :flying(practice) | :paused(practice, _) => practice
+  :comparison(practice, _) => some(practice)
+  :square | :album | :reopened_album => none
 }
 
-// The pictures of a try at a practice, once it's over.
-pub live retakes = if @phase == :finished and @practice is not none {
-  some(timing.shots(@round, @flight))
-} else {
-  none
-}
+pub live open_album = if @screen is :album | :reopened_album { @last_finished } else { none }
 
 // The outing that's on the stage, which in a practice needn't be the one that's chosen.
 pub live staged = @practice?.outing else @outing
@@ -72,89 +76,94 @@ pub live up_afterward = @next_click.map(tick => @round.plan.first_to_click_after
 
 // The stage and the guides are drawn from `plan`, and the pictures from the round's.
 tested claim @round.plan.props == @plan.props and @round.plan.zoomed_in == @plan.zoomed_in
-tested claim if @phase != :warming_up and @practice is none { @round.plan.clicks == @plan.clicks }
+tested claim if not @is_warming_up and @practice is none { @round.plan.clicks == @plan.clicks }
 
 tested claim if @practice is some(practice) {
   @round.plan.clicks == @plan.clicks.filter(click => click.tick == practice.originals[0].tick)
 }
 
 // The album is only shown once every click has its picture.
-tested claim if @phase == :finished { @round.album.size == @round.plan.clicks.size }
+tested claim if @screen is :album | :comparison(_, _) {
+  @round.album.size == @round.plan.clicks.size
+}
 
-tested claim if @on_show is some(shown) {
+tested claim if @open_album is some(shown) {
   shown.round.album.size == shown.outing.plan().clicks.size
 }
 
 fn warm_up(at: Outing) -> Round { Round(Plan { ..at.plan(), clicks: [] }) }
 
-pub fn choose(chosen: Outing) {
+// Every change of screen comes this way.
+fn show(take next: Screen) {
   controls.start_afresh()
-  @outing = chosen
-  @round = warm_up(chosen)
-  @wake = Wake()
-  @phase = :warming_up
-  @is_looking_back = false
-  @practice = none
-  @is_held = false
+  @screen = next
 }
 
-pub fn reopen_album() { @is_looking_back = true }
+fn put_on_stage(take from: Round, take its_wake: Wake = Wake()) {
+  @round = from
+  @wake = its_wake
+  @flight = Flight(@round, wake: @wake)
+}
+
+pub fn choose(chosen: Outing) {
+  @outing = chosen
+  back_to_the_square()
+}
+
+pub fn back_to_the_square() {
+  put_on_stage(warm_up(@outing))
+  show(:square)
+}
+
+pub fn reopen_album() { show(:reopened_album) }
+
+pub fn back_to_the_album() {
+  back_to_the_square()
+  reopen_album()
+}
 
 pub fn start() {
   sound.wake_up()
-  controls.start_afresh()
-  @round = Round(@plan)
-  @flight = Flight(@round)
-  @wake = Wake()
-  @phase = :flying
-  @is_held = false
+  put_on_stage(Round(@outing.plan()))
+  show(:flying(none))
 }
 
 pub fn begin_practice(finished: Finished, click_tick: Int) {
-  @practice = Practice {
+  begin_try(Practice {
     outing: finished.outing,
     start: Start(finished.round.plan, finished.flight, click_tick),
     originals: finished.shots.filter(shot => shot.tick == click_tick),
-  }
+  })
+}
 
-  @is_looking_back = false
-  start_over()
+fn begin_try(take at: Practice) {
+  put_on_stage(at.start.round, its_wake: at.start.wake)
+  show(:held(at))
 }
 
 pub fn start_over() {
-  begun = @practice else return start()
-  @round = begun.start.round
-  @wake = begun.start.wake
-  @flight = Flight(@round, wake: @wake)
-  @phase = :flying
-  @is_held = true
+  if @practice is some(practice) { begin_try(practice) } else { start() }
 }
 
 pub fn go_back() {
   rewind.go_back(edit @round, edit @flight)
   @wake = @flight.wake_at(@round.tick)
-  @phase = :flying
-  @is_held = true
+  show(:held(@practice))
 }
 
 pub fn go() {
   sound.wake_up()
-  controls.start_afresh()
-  @is_held = false
-}
-
-pub fn back_to_the_album() {
-  choose(@outing)
-  reopen_album()
+  show(:flying(@practice))
 }
 
 pub fn pause() {
-  controls.start_afresh()
-  if @phase == :flying { @phase = :paused }
+  if @screen is :flying(_) | :held(_) { show(:paused(@practice, @is_held)) }
 }
 
 pub fn resume() {
-  if @phase == :paused { @phase = :flying }
+  if @screen is :paused(_, _) {
+    show(if @is_held { :held(@practice) } else { :flying(@practice) })
+  }
 }
 
 fn finish() {
@@ -162,11 +171,11 @@ fn finish() {
   shots = timing.shots(@round, @flight)
   @last_finished = Finished { outing: @outing, round: @round, flight: @flight, shots, beat_best }
   saved.record(@outing, @round.stars())
-  @phase = :finished
+  show(:album)
 }
 
 fn tick() {
-  is_touring = @phase == :warming_up and not controls.has_steered
+  is_touring = @is_warming_up and not controls.has_steered
   wish = if is_touring {
     tour.wish(@round)
   } else {
@@ -176,7 +185,7 @@ fn tick() {
   (pictures_before, was_rippled) = (@round.album.size, @round.is_rippled())
   @round.advance(wish)
   @wake.follow(@round.instant.swallow, @round.tick)
-  if @phase == :flying { @flight.follow(@round) }
+  if not @is_warming_up { @flight.follow(@round) }
 
   if @round.is_rippled() and not was_rippled { sound.splash() }
   for photo in @round.album[pictures_before..] { sound.shutter(photo.stars()) }
@@ -184,7 +193,7 @@ fn tick() {
 }
 
 task fly {
-  run while @phase is :warming_up | :flying and not @is_looking_back and not @is_held
+  run while @is_moving
 
   var last_frame = await Window.next_frame()
   var pace = Pace()
@@ -192,8 +201,11 @@ task fly {
     now = await Window.next_frame()
     for _ in 0..pace.ticks_for(now - last_frame) { tick() }
     last_frame = now
-    if @phase == :flying and @round.is_over() {
-      if @practice is none { finish() } else { @phase = :finished }
+    if @screen is :flying(_) and @round.is_over() {
+      match @practice {
+        none => finish()
+        some(practice) => show(:comparison(practice, timing.shots(@round, @flight)))
+      }
     }
   }
 }
@@ -203,6 +215,7 @@ task notice_leaving {
   loop {
     await Window.wait_for(["blur"])
     controls.release_all()
+    controls.start_afresh()
     if not @is_held { pause() }
   }
 }

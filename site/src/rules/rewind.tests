@@ -66,7 +66,7 @@ fn fly_fitfully(start: Round, first_wake: Wake, edit rng: random.Rng) -> Flight 
       step_back(edit history)
       expect Snapshot { round, wake } == history[history.size - 1]
 
-      // Go drops the pointer, so a ghost that showed while she was held could lie.
+      // The page shows no ghost while she's held, and none is due yet anyway.
       expect foresee(round, steering) is none
     }
   }

@@ -22,7 +22,7 @@ pub view Album(finished: Finished) {
   <dialog.AlertDialog
     class="album"
     aria-label="Album"
-    on.close={game.choose(game.outing)}
+    on.close={game.back_to_the_square()}
     on.keydown={controls.press_in_dialog(event)}
   >
     <header>
@@ -81,7 +81,7 @@ view Choices(outing: Outing) {
   }
 
   <footer class="row">
-    <button class="ghost" on.click={game.choose(game.outing)}>"Back to the square"</button>
+    <button class="ghost" on.click={game.back_to_the_square()}>"Back to the square"</button>
     <button autofocus on.click={fly_again()}>"Fly again"</button>
     if outing.next() is some(next) {
       <button class="primary" on.click={game.choose(next)}>"Next: {next.title}"</button>

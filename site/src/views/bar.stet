@@ -9,7 +9,7 @@ import ./stars { Stars }
 
 pub view Bar() {
   <footer class="bar">
-    if game.phase == :warming_up {
+    if game.is_warming_up {
       <Outings/>
       <button class="primary start" autofocus on.click={game.start()}>"Take off"</button>
       if game.last_finished is not none {
@@ -66,7 +66,7 @@ view Outings() {
 
 view Tools() {
   <div class="tools">
-    if game.phase != :warming_up {
+    if not game.is_warming_up {
       <button
         class="plain tool"
         aria-label="Pause"

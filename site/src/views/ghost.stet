@@ -21,7 +21,8 @@ const perfect_letter_size = 38.0
 // Its words keep this far from its middle, which clears the gold disc.
 const ghost_radius = 34.0
 
-live foreseen = foresee(game.round, controls.steering())
+// There's none while she's held, since it could follow a pointer that "Go" then drops.
+live foreseen = if game.is_held { none } else { foresee(game.round, controls.steering()) }
 
 // What the ghost says, and where. Smaller words keep to the side of their room that's nearest it.
 pub data Forecast { lines: List<Text>, room: Area, is_below: Bool }

@@ -49,7 +49,7 @@ pub view Guides() {
   for i, patch in @patches key i { <SweetSpots patch={patch} emphasis={@emphases[i]}/> }
   for tourist in Tourist.all {
     <g class="guide {tourist.name}">
-      if game.next_up.has(tourist) or game.phase == :warming_up {
+      if game.next_up.has(tourist) or game.is_warming_up {
         <SightLines photo={game.round.viewfinder(tourist)}/>
       }
       if game.next_up.has(tourist) { <ClosingRing tourist={tourist}/> }
@@ -77,7 +77,7 @@ fn label_place(spots: [Point]) -> Point? {
 type Emphasis = unlit | on_show | found | next | faded | afterward
 
 fn emphasis_of(tourists: [Tourist]) -> Emphasis {
-  if game.phase == :warming_up {
+  if game.is_warming_up {
     [tourist] = tourists else return :unlit
     return if game.round.viewfinder(tourist).stars() == most_stars { :found } else { :on_show }
   }

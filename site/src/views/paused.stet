@@ -25,7 +25,7 @@ pub view Paused() {
       <p>"A picture stays once it's taken, so going back stops at the last click."</p>
     }
     <footer class="row">
-      <button class="ghost" on.click={game.choose(game.outing)}>"Back to the square"</button>
+      <button class="ghost" on.click={game.back_to_the_square()}>"Back to the square"</button>
       <button on.click={game.start_over()}>"Start over"</button>
       <button on.click={go_back_and_offer_go()}>"Back two seconds"</button>
       <button class="primary" autofocus on.click={game.resume()}>"Keep flying"</button>

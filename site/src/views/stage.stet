@@ -19,7 +19,7 @@ const water = puddle_outline(spectator)
 
 fn follow(event: PointerEvent) {
   // A finger that was down before the pause still reaches the stage.
-  if game.phase == :paused { return }
+  if game.screen is :paused(_, _) { return }
 
   scale = spectator.width / event.width
   controls.point_at(spectator.point_at(Pixel { x: event.x * scale, y: event.y * scale }, 0.0))
