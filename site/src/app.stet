@@ -1,11 +1,10 @@
-import browser
 import widgets/tooltips
 
 import ./art/bird
 import ./art/picture
 import ./art/town
-import ./controls
 import ./game
+import ./input
 import ./rules/round { Round }
 import ./rules/tourists { Tourist }
 import ./saved
@@ -37,28 +36,15 @@ claim never uses Round.advance except [game.fly]
 // Every sound goes by way of the one function that minds the Sound button.
 claim never uses Speaker.play except [sound.tone]
 
-// A tooltip keeps Escape from the page's own handlers, so this hears a key before anything else
-// can.
-fn listen_for_pause_keys() {
-  window.on_keydown(event => {
-    is_shortcut = event.ctrl_key or event.meta_key or event.alt_key
-    is_pause_key = event.key is "Escape" | "p" | "P" and not is_shortcut and not event.repeat
-    if is_pause_key and game.screen is :flying(_) | :held(_) {
-      event.prevent_default()
-      game.pause()
-    }
-  }, capture: true)
-}
-
 view Page() {
   // Every picture shares one drawing of the sky, so the whole page takes an open album's light.
   live lit_as = game.open_album?.outing else game.staged
 
   <main
     class="game light at-{@lit_as.name}"
-    on.mount={listen_for_pause_keys()}
-    on.keydown={controls.press(event)}
-    on.keyup={controls.release(event)}
+    on.mount={input.listen_for_escape_and_p()}
+    on.keydown={input.press(event)}
+    on.keyup={input.release(event)}
   >
     <svg class="drawings" aria-hidden="true">
       <defs><town.Drawings/><bird.Drawings/><picture.Drawings/></defs>

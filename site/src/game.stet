@@ -57,7 +57,9 @@ var flight = Flight(@round)
 
 pub live is_warming_up = @screen is :square | :reopened_album
 pub live is_held = @screen is :held(_) | :paused(_, true)
-live is_moving = @screen is :square | :flying(_)
+pub live is_moving = @screen is :square | :flying(_)
+pub live can_pause = @screen is :flying(_) | :held(_)
+pub live has_dialog = @screen is :paused(_, _) | :album | :comparison(_, _) | :reopened_album
 
 pub live practice = match @screen {
   :held(practice) | :flying(practice) | :paused(practice, _) => practice
@@ -93,9 +95,10 @@ tested claim if @open_album is some(shown) {
 
 fn warm_up(at: Outing) -> Round { Round(Plan { ..at.plan(), clicks: [] }) }
 
-// Every change of screen comes this way.
+// Every change of screen comes this way. The pointer may have left its last place by the time that
+// she moves again, so it's dropped.
 fn show(take next: Screen) {
-  controls.start_afresh()
+  controls.drop_pointer()
   @screen = next
 }
 
@@ -111,6 +114,7 @@ pub fn choose(chosen: Outing) {
 }
 
 pub fn back_to_the_square() {
+  controls.forget_having_steered()
   put_on_stage(warm_up(@outing))
   show(:square)
 }
@@ -157,7 +161,7 @@ pub fn go() {
 }
 
 pub fn pause() {
-  if @screen is :flying(_) | :held(_) { show(:paused(@practice, @is_held)) }
+  if @can_pause { show(:paused(@practice, @is_held)) }
 }
 
 pub fn resume() {
@@ -207,15 +211,5 @@ task fly {
         some(practice) => show(:comparison(practice, timing.shots(@round, @flight)))
       }
     }
-  }
-}
-
-// The round waits while the player is in another window, where a key that's let go isn't reported.
-task notice_leaving {
-  loop {
-    await Window.wait_for(["blur"])
-    controls.release_all()
-    controls.start_afresh()
-    if not @is_held { pause() }
   }
 }

@@ -91,6 +91,13 @@ pub fn leave_the_window(tab: BrowserTab) {
   tab.show()
 }
 
+// What's outside the box is the dialog's backdrop, so the place is measured from the box's corner.
+pub fn click_outside(tab: BrowserTab, dialog: Str) {
+  tab.point_at(css(dialog), 40.0, -10.0)
+  tab.pointer_down()
+  tab.pointer_up()
+}
+
 pub fn is_paused(tab: BrowserTab) -> Bool { tab.is_visible(role(:dialog, "Paused")) }
 pub fn ghost_says(tab: BrowserTab) -> List<Text> { tab.texts(css(".forecast text")) }
 pub fn pictures_taken(tab: BrowserTab) -> Int { tab.count(css(".film .stars")) }

@@ -1,15 +1,14 @@
 // The album that ends a round, with the pictures in the order that they were taken.
 import icons { Icon }
-import widgets/dialog
 
 import ../art/picture { Picture }
-import ../controls
 import ../game { Finished }
 import ../rules/outings { Outing }
 import ../rules/photo { most_stars }
 import ../rules/timing { Shot }
 import ../words
 import ./close_up { CloseUp }
+import ./dialogs { AlertDialog }
 import ./stars { Stars }
 
 pub view Album(finished: Finished) {
@@ -18,13 +17,7 @@ pub view Album(finished: Finished) {
   live perfect = @shots.count(shot => shot.photo.stars() == most_stars)
   live rows = if @shots.size <= 6 { 1 } else { 2 }
 
-  // A stray click from a player who's still steering mustn't close it.
-  <dialog.AlertDialog
-    class="album"
-    aria-label="Album"
-    on.close={game.back_to_the_square()}
-    on.keydown={controls.press_in_dialog(event)}
-  >
+  <AlertDialog class="album" aria-label="Album" on.close={game.back_to_the_square()}>
     <header>
       <hgroup>
         <h2>{finished.outing.title}</h2>
@@ -42,7 +35,7 @@ pub view Album(finished: Finished) {
       <p class="more" aria-hidden="true">"Scroll down for more" <Icon name={icons.arrow_down}/></p>
     </div>
     <Choices outing={finished.outing}/>
-  </dialog.AlertDialog>
+  </AlertDialog>
   if @opened is some(opened) {
     <CloseUp
       shots={@shots}

@@ -1,14 +1,13 @@
 // One picture from the album, enlarged, beside a wider view that shows what its frame left out.
 import extra/zoomable { Zoomable }
-import widgets/dialog
 
 import ../art/picture { Picture, Scene }
-import ../controls
 import ../rules/camera { Pixel, photo_height, photo_width }
 import ../rules/photo { Photo }
 import ../rules/pose
 import ../rules/timing { Miss, Shot }
 import ../words
+import ./dialogs { Dialog }
 import ./stars { Stars }
 
 const margin = 50.0
@@ -17,12 +16,7 @@ pub view CloseUp(shots: [Shot], first: Size, on.practice: Shot, on.close) {
   var shown = first
   live photo = shots[@shown].photo
 
-  <dialog.Dialog
-    class="close-up"
-    aria-label="{@photo.tourist.title}'s picture"
-    on.close={on.close()}
-    on.keydown={controls.press_in_dialog(event)}
-  >
+  <Dialog class="close-up" aria-label="{@photo.tourist.title}'s picture" on.close={on.close()}>
     <div class="enlargement">
       <Zoomable label="The pictures" index={@shown} count={shots.size} on.swipe={@shown = value}>
         <Picture photo={@photo}/>
@@ -33,7 +27,7 @@ pub view CloseUp(shots: [Shot], first: Size, on.practice: Shot, on.close) {
       <button on.click={on.close()}>"Back to the album"</button>
       <button class="primary" on.click={on.practice(shots[@shown])}>"Practice this shot"</button>
     </div>
-  </dialog.Dialog>
+  </Dialog>
 }
 
 view Notes(photo: Photo, miss: Miss?) {

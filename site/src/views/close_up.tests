@@ -1,7 +1,8 @@
 import test_tabs { css, role }
 
 import ../helpers {
-  expect_fits, expect_shows, finished, finished_with_a_dive, pictures_with_a_dive, place_of,
+  click_outside, expect_fits, expect_shows, finished, finished_with_a_dive, pictures_with_a_dive,
+  place_of,
 }
 
 with test_tabs
@@ -17,6 +18,16 @@ test "a picture opens larger, and Escape closes only that" {
 
   tab.press("escape")
   expect not tab.is_visible(css(".close-up")) and tab.count(css(".print")) == 6
+}
+
+test "a click outside closes it, but doesn't close the album" {
+  set_time_limit(120s)
+  tab = finished()
+  tab.click("Open picture 2")
+  for dialog in [".close-up", ".album"] {
+    click_outside(tab, dialog)
+    expect not tab.is_visible(css(".close-up")) and tab.is_visible(css(".album"))
+  }
 }
 
 test "the arrow keys leaf through the pictures" {

@@ -1,22 +1,18 @@
 // How a try at a practice ends, with each new picture beside its original.
-import widgets/dialog
-
 import ../art/picture { Picture }
-import ../controls
 import ../game
 import ../rules/photo { most_stars }
 import ../rules/timing { Shot }
 import ../words
+import ./dialogs { AlertDialog }
 import ./stars { Stars }
 
 pub view Comparison(originals: [Shot], retakes: [Shot]) {
-  // A stray click from a player who's still steering mustn't close it.
-  <dialog.AlertDialog
+  <AlertDialog
     class="comparison"
     aria-label="Practice"
     style.--tourists={retakes.size}
     on.close={game.back_to_the_album()}
-    on.keydown={controls.press_in_dialog(event)}
   >
     <div class="tourists">
       for i, retake in retakes key i {
@@ -31,7 +27,7 @@ pub view Comparison(originals: [Shot], retakes: [Shot]) {
       <button on.click={game.back_to_the_album()}>"Back to the album"</button>
       <button class="primary" autofocus on.click={game.start_over()}>"Try again"</button>
     </footer>
-  </dialog.AlertDialog>
+  </AlertDialog>
 }
 
 view Take(label: Str, shot: Shot) {

@@ -1,8 +1,6 @@
-import widgets/dialog
-
-import ../controls
 import ../game
 import ../rules/rewind { click_in_the_way }
+import ./dialogs { AlertDialog }
 
 // If she's held already, "Go" doesn't appear anew, so it wouldn't take the focus by itself.
 fn go_back_and_offer_go() {
@@ -12,11 +10,10 @@ fn go_back_and_offer_go() {
 
 pub view Paused() {
   // A click that isn't on a button neither ends the pause nor takes the focus from its buttons.
-  <dialog.AlertDialog
+  <AlertDialog
     class="paused"
     aria-label="Paused"
     on.close={game.resume()}
-    on.keydown={controls.press_in_dialog(event)}
     on.mousedown={event.prevent_default()}
   >
     <h2>"Everyone holds still"</h2>
@@ -30,5 +27,5 @@ pub view Paused() {
       <button on.click={go_back_and_offer_go()}>"Back two seconds"</button>
       <button class="primary" autofocus on.click={game.resume()}>"Keep flying"</button>
     </footer>
-  </dialog.AlertDialog>
+  </AlertDialog>
 }

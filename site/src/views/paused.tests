@@ -1,8 +1,8 @@
 import test_tabs { BrowserTab, css, open_blank_tab, open_tab, role, wait }
 
 import ../helpers {
-  expect_fits, expect_held_at, finished, go_back, is_paused, leave_the_window, pictures_taken,
-  practice, put_finger, swallow_at, take_off,
+  click_outside, expect_fits, expect_held_at, finished, go_back, is_paused, leave_the_window,
+  pictures_taken, practice, put_finger, swallow_at, take_off,
 }
 
 with test_tabs
@@ -86,19 +86,12 @@ test "the pause's four buttons show whole, and so does the longest bar with Go i
   expect_fits(tab, ".bar", "button, .total, .film li", 17)
 }
 
-// What's outside the box is the dialog's backdrop, so the place is measured from the box's corner.
-fn click_outside(tab: BrowserTab) {
-  tab.point_at(css(".paused"), 40.0, -40.0)
-  tab.pointer_down()
-  tab.pointer_up()
-}
-
 test "a click to come back to the window doesn't end the pause" {
   set_time_limit(120s)
   tab = take_off(frame_rate: 10)
   wait(5s)
   leave_the_window(tab)
-  click_outside(tab)
+  click_outside(tab, ".paused")
   wait(2s)
   expect is_paused(tab) and tab.texts(css(".total")) == ["★ 0 of 18"]
   tab.click("Back two seconds")
@@ -107,7 +100,7 @@ test "a click to come back to the window doesn't end the pause" {
   tab.click("Go")
   wait(2s)
   leave_the_window(tab)
-  click_outside(tab)
+  click_outside(tab, ".paused")
   expect is_paused(tab)
   tab.press("escape")
   wait(1s)
@@ -127,7 +120,7 @@ type Fidget =
 
 fn Fidget.act(self, tab: BrowserTab) {
   match self {
-    :click_outside => click_outside(tab)
+    :click_outside => click_outside(tab, ".paused")
     :double_click_outside => {
       tab.point_at(css(".paused"), -60.0, 40.0)
       tab.double_click(css(".paused"))
@@ -182,7 +175,7 @@ test "after a click outside, the keyboard still makes each of the five choices" 
   tab = take_off(frame_rate: 10)
   wait(1s)
   tab.press("p")
-  click_outside(tab)
+  click_outside(tab, ".paused")
   expect is_paused(tab)
   for key in keys.words() { tab.press(key) }
   wait(500ms)

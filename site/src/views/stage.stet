@@ -5,8 +5,8 @@ import ../art/people { Person }
 import ../art/projection { puddle_outline }
 import ../art/props { Props, Supports }
 import ../art/town { Buildings, Sky }
-import ../controls
 import ../game
+import ../input
 import ../rules/camera { Pixel }
 import ../rules/tourists { Tourist }
 import ../saved
@@ -18,11 +18,8 @@ const view_box = "0 0 {spectator.width} {spectator.height}"
 const water = puddle_outline(spectator)
 
 fn follow(event: PointerEvent) {
-  // A finger that was down before the pause still reaches the stage.
-  if game.screen is :paused(_, _) { return }
-
   scale = spectator.width / event.width
-  controls.point_at(spectator.point_at(Pixel { x: event.x * scale, y: event.y * scale }, 0.0))
+  input.point_at(spectator.point_at(Pixel { x: event.x * scale, y: event.y * scale }, 0.0))
 }
 
 // What moves is in a layer of its own, so the browser needn't paint the town again for each frame.

@@ -220,6 +220,17 @@ test "a key that's pressed in the album or a close-up steers her when she flies 
   expect swallow_at(tab).x.is_near(-4.25, 0.02) and swallow_at(tab).y > 3.5
 }
 
+test "a key that leafs through the pictures doesn't steer her as well" {
+  set_time_limit(120s)
+  tab = finished()
+  tab.click("Open picture 2")
+  tab.key_down("left")
+  tab.click("Back to the album")
+  tab.click("Fly again")
+  wait(1s)
+  expect is_within_3_cm(swallow_at(tab), -1.9, 2.0)
+}
+
 test "in an album, the arrow keys scroll" {
   set_time_limit(120s)
   tab = finished(outing: "Lanterns")
