@@ -180,6 +180,11 @@ pub fn path_of(tab: BrowserTab, selector: Str) -> Text {
   tab.attribute(css(selector), "d") else panic("{selector} isn't a path")
 }
 
+// The numbers in a path, which come in pairs. A patch's "h0" only makes a dot.
+pub fn path_numbers(tab: BrowserTab, selector: Str) -> List<F64> {
+  numbers_in(path_of(tab, selector).replace("h0", ""))
+}
+
 // The numbers in a path or a transform.
 pub fn numbers_in(text: Str) -> List<F64> {
   var spaced = ""

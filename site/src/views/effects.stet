@@ -8,7 +8,8 @@ import ../rules/photo { Photo, most_stars }
 import ../rules/space { Point }
 import ../rules/wake { Splash, splash_ticks }
 import ../words
-import ./lettering { Area, room_for }
+import ./ghost
+import ./lettering { room_for }
 import ./spectator { spectator }
 import ./stars { star_text }
 
@@ -49,19 +50,22 @@ pub view Rings() {
   }
 }
 
-pub view Awards(keep_clear: [Area]) {
+pub view Awards() {
+  // A picture's words would stay over her for as long as she was held.
+  if game.is_held { return }
+
   for i, photo in game.round.album key i {
     age = F64(game.round.tick - game.round.plan.clicks[i].tick) / F64(award_ticks)
     if age >= 1.0 { continue }
 
     // Two pictures from one instant get a line each.
     row = game.round.album[..i].count(earlier => earlier.bird == photo.bird)
-    <Award photo={photo} age={age} row={row} keep_clear={keep_clear}/>
+    <Award photo={photo} age={age} row={row}/>
   }
 }
 
 // It rises from where she was at the click, and is gone when its age reaches 1.
-view Award(photo: Photo, age: F64, row: Int, keep_clear: [Area]) {
+view Award(photo: Photo, age: F64, row: Int) {
   said = "{star_text(photo.stars())} {words.verdict(photo)}"
   start = spectator.project(Point {
     x: photo.bird.position.x.clamp(-5.0, 5.0),
@@ -71,7 +75,7 @@ view Award(photo: Photo, age: F64, row: Int, keep_clear: [Area]) {
   rise = 40.0 + 32.0 * F64(row) + 24.0 * age
   room = room_for([said], award_size, Pixel { ..start, y: start.y - rise })
 
-  if keep_clear.any(area => area.overlaps(room)) { return }
+  if ghost.to_be_read.any(area => area.overlaps(room)) { return }
 
   <text
     class="award"

@@ -7,8 +7,10 @@ import ../rules/camera { Pixel }
 import ../rules/ghost { foresee }
 import ../rules/photo { Photo, most_stars }
 import ../rules/space { Point }
+import ../saved
 import ./lettering { Area, beside, descent, line_height }
-import ./spectator { spectator }
+import ./patches
+import ./spectator { moved_to, spectator }
 import ./stars { star_text }
 
 // Her path is drawn through every few ticks, which looks as smooth as through all of them.
@@ -21,16 +23,31 @@ const perfect_letter_size = 38.0
 // Its words keep this far from its middle, which clears the gold disc.
 const ghost_radius = 34.0
 
-// There's none while she's held, since it could follow a pointer that "Go" then drops.
-live foreseen = if game.is_held { none } else { foresee(game.round, controls.steering()) }
+// Given the choice, its words go above it. But from this many meters up they go below, to keep away
+// from the top of the stage.
+const words_go_below_from = 4.6
+
+// A pair's go below much sooner, since a shared patch has its names above it.
+const pairs_words_go_below_from = 1.5
+
+// There's none with the guides off, or while she's held.
+live current = if saved.shows_guides and not game.is_held {
+  foresee(game.round, controls.steering())
+} else {
+  none
+}
 
 // What the ghost says, and where. Smaller words keep to the side of their room that's nearest it.
-pub data Forecast { lines: List<Text>, room: Area, is_below: Bool }
+data Label { lines: List<Text>, room: Area, is_below: Bool }
 
-pub fn forecast_clear_of(names: [Area]) -> Forecast? { forecast((try @foreseen).photos, names) }
+live label =
+  @current.map(ghost => label_for(ghost.photos, patches.next_names + patches.later_names))
 
-pub view Ghost(forecast: Forecast) {
-  ghost = @foreseen else return
+// What a picture's words may not cover, which is nothing unless there's a ghost.
+pub live to_be_read = @label.map(shown => patches.next_names + [shown.room]) else []
+
+pub view Ghost() {
+  ghost = @current else return
 
   bird = ghost.photos[0].bird
 
@@ -40,21 +57,19 @@ pub view Ghost(forecast: Forecast) {
       <circle class="glow" transform={moved_to(bird.position)} r="33"/>
     }
     <BirdOutline camera={spectator} pose={bird}/>
-    <Words forecast={forecast}/>
+    <Words/>
   </g>
 }
 
 fn is_perfect(photos: [Photo]) -> Bool { photos.all(photo => photo.stars() == most_stars) }
-
-fn moved_to(place: Point) -> Text { "translate({coordinates(spectator.project(place))})" }
 
 // It keeps the last point of each stretch, so that the path ends on the ghost.
 fn thinned(path: [Point]) -> List<Point> {
   [path[0]] + path.chunks(ticks_between_points).list().map(stretch => stretch[stretch.size - 1])
 }
 
-view Words(forecast: Forecast) {
-  Forecast { lines, room, is_below } = forecast
+view Words() {
+  Label { lines, room, is_below } = @label else return
   place = Pixel {
     x: (room.left + room.right) / 2.0,
     y: if is_below { room.top } else { room.bottom },
@@ -68,7 +83,7 @@ view Words(forecast: Forecast) {
   </g>
 }
 
-fn forecast(photos: [Photo], names: [Area]) -> Forecast {
+fn label_for(photos: [Photo], names: [Area]) -> Label {
   is_pair = photos.size > 1
   var lines = photos.map(photo => {
     stars = star_text(photo.stars())
@@ -80,7 +95,7 @@ fn forecast(photos: [Photo], names: [Area]) -> Forecast {
   bird = photos[0].bird.position
   middle = spectator.project(bird)
   size = if is_perfect(photos) { perfect_letter_size } else { letter_size }
-  prefers_below = bird.y > if is_pair { 1.5 } else { 4.6 }
+  prefers_below = bird.y > if is_pair { pairs_words_go_below_from } else { words_go_below_from }
   room = beside(Area.around(middle, ghost_radius), lines, size, prefers_below, names)
-  Forecast { lines, room, is_below: room.top > middle.y }
+  Label { lines, room, is_below: room.top > middle.y }
 }

@@ -1,4 +1,8 @@
 // How much of the stage some words take up, and where they can go without covering others.
+//
+// Each kind makes way for those before it. The names in patches.stet stay where they are, the words
+// in ghost.stet move clear of them, and a picture's words in effects.stet vanish if they'd cover
+// the ghost's or the next click's names.
 import ../rules/camera { Pixel }
 import ./spectator { spectator }
 

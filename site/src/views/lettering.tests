@@ -8,7 +8,7 @@ import ../helpers {
 }
 import ../rules/outings { Outing }
 import ../rules/tourists { Tourist }
-import ./guides { patches_of, rooms_for_names }
+import ./patches { patches_of, rooms_for_names }
 
 with test_tabs
 

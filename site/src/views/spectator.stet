@@ -1,4 +1,5 @@
 // The player's own point of view, which is behind the tourists and above them.
+import ../art/projection { coordinates }
 import ../rules/camera { Camera, Pixel }
 import ../rules/space { Point }
 
@@ -9,3 +10,6 @@ pub const spectator = Camera {
   width: 1200.0,
   height: 820.0,
 }
+
+// The transform that puts a drawing at this place on the stage.
+pub fn moved_to(place: Point) -> Text { "translate({coordinates(spectator.project(place))})" }

@@ -87,9 +87,6 @@ view Action() {
     // The player can always see her, even behind a prop or a guide.
     <g opacity="0.85"><Bird camera={spectator} pose={@pose}/></g>
     for tourist in Tourist.all { <Person camera={spectator} tourist={tourist}/> }
-    // A picture's words would stay over her for as long as she was held.
-    if not game.is_held {
-      <Awards keep_clear={if saved.shows_guides { guides.to_be_read } else { [] }}/>
-    }
+    <Awards/>
   </svg>
 }
