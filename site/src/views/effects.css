@@ -7,7 +7,7 @@
   stroke-width: 6;
   stroke-linejoin: round;
   paint-order: stroke;
-  font: italic 700 27px var(--font-heading);
+  font: italic 700 var(--largest) var(--font-heading);
   text-anchor: middle;
 }
 

@@ -9,16 +9,13 @@ import ../rules/space { Point }
 import ../rules/wake { Splash, splash_ticks }
 import ../words
 import ./ghost
-import ./lettering { room_for }
+import ./lettering { award_size, room_for }
 import ./spectator { spectator }
 import ./stars { star_text }
 
 const widest_ring = 4.5
 const ring_points = 32
 const award_ticks = 340
-
-// The size that effects.css gives a picture's words.
-const award_size = 27.0
 
 // The trail is three lines of different lengths, one over another, so that it fades toward its end.
 pub view Trail() {
@@ -80,6 +77,7 @@ view Award(photo: Photo, age: F64, row: Int) {
   <text
     class="award"
     class.best={photo.stars() == most_stars}
+    style.--largest="{award_size}px"
     transform="translate({coordinates(start)})"
     y={(-rise).to_fixed(1)}
     opacity={min(1.0, 3.0 - 3.0 * age).to_fixed(2)}

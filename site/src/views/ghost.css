@@ -14,8 +14,7 @@ text {
 .all-three text { fill: var(--gold); font-size: 27px }
 .glow { fill: var(--gold); fill-opacity: 0.85; stroke: white; stroke-width: 3 }
 
-/* A small stage needs larger words. ghost.stet leaves room for these sizes. */
+/* A small stage needs larger words. */
 @media (width < 60rem) {
-  text { font-size: 32px; stroke-width: 7 }
-  .all-three text { font-size: 38px }
+  text, .all-three text { font-size: var(--largest); stroke-width: 7 }
 }

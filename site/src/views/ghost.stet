@@ -8,17 +8,13 @@ import ../rules/ghost { foresee }
 import ../rules/photo { Photo, most_stars }
 import ../rules/space { Point }
 import ../saved
-import ./lettering { Area, beside, descent, line_height }
+import ./lettering { Area, beside, descent, ghost_size, line_height, perfect_ghost_size }
 import ./patches
 import ./spectator { moved_to, spectator }
 import ./stars { star_text }
 
 // Her path is drawn through every few ticks, which looks as smooth as through all of them.
 const ticks_between_points = 6
-
-// The sizes that ghost.css gives its words on a small stage, where they're largest.
-const letter_size = 32.0
-const perfect_letter_size = 38.0
 
 // Its words keep this far from its middle, which clears the gold disc.
 const ghost_radius = 34.0
@@ -38,7 +34,7 @@ live current = if saved.shows_guides and not game.is_held {
 }
 
 // What the ghost says, and where. Smaller words keep to the side of their room that's nearest it.
-data Label { lines: List<Text>, room: Area, is_below: Bool }
+data Label { lines: List<Text>, size: F64, room: Area, is_below: Bool }
 
 live label =
   @current.map(ghost => label_for(ghost.photos, patches.next_names + patches.later_names))
@@ -69,13 +65,13 @@ fn thinned(path: [Point]) -> List<Point> {
 }
 
 view Words() {
-  Label { lines, room, is_below } = @label else return
+  Label { lines, size, room, is_below } = @label else return
   place = Pixel {
     x: (room.left + room.right) / 2.0,
     y: if is_below { room.top } else { room.bottom },
   }
 
-  <g class="forecast" transform="translate({coordinates(place)})">
+  <g class="forecast" style.--largest="{size}px" transform="translate({coordinates(place)})">
     for i, line in lines key i {
       row = if is_below { i + 1 } else { i + 1 - lines.size }
       <text y="{(line_height * F64(row) - descent).to_fixed(2)}em">{line}</text>
@@ -94,8 +90,8 @@ fn label_for(photos: [Photo], names: [Area]) -> Label {
 
   bird = photos[0].bird.position
   middle = spectator.project(bird)
-  size = if is_perfect(photos) { perfect_letter_size } else { letter_size }
+  size = if is_perfect(photos) { perfect_ghost_size } else { ghost_size }
   prefers_below = bird.y > if is_pair { pairs_words_go_below_from } else { words_go_below_from }
   room = beside(Area.around(middle, ghost_radius), lines, size, prefers_below, names)
-  Label { lines, room, is_below: room.top > middle.y }
+  Label { lines, size, room, is_below: room.top > middle.y }
 }

@@ -6,6 +6,13 @@
 import ../rules/camera { Pixel }
 import ./spectator { spectator }
 
+// The size of each kind of letters on a small stage, where they're largest. Room is left for these,
+// and the style sheets are given them as `--largest`.
+pub const name_size = 28.0
+pub const ghost_size = 32.0
+pub const perfect_ghost_size = 38.0
+pub const award_size = 27.0
+
 // Lines are this many times their letters' size apart, and each sits this far above its foot.
 pub const line_height = 1.2
 pub const descent = 0.25

@@ -28,7 +28,7 @@ text {
   text-anchor: middle;
 }
 
-/* A small stage needs larger names. patches.stet leaves room for this size. */
+/* A small stage needs larger names. */
 @media (width < 60rem) {
-  text { font-size: 28px; stroke-width: 7 }
+  text { font-size: var(--largest); stroke-width: 7 }
 }

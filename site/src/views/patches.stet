@@ -7,11 +7,8 @@ import ../rules/plan { Plan }
 import ../rules/space { Point }
 import ../rules/sweet_spots { shared_spots }
 import ../rules/tourists { Tourist }
-import ./lettering { Area, room_for }
+import ./lettering { Area, name_size, room_for }
 import ./spectator { moved_to, spectator }
-
-// The size that patches.css gives a name on a small stage, where it's largest.
-const name_size = 28.0
 
 // The places that serve one tourist, or all of those who click together.
 pub data Patch { tourists: List<Tourist>, path: Text, top: Point? }
@@ -91,7 +88,12 @@ pub fn rooms_for_names(patches: [Patch], tourists: [Tourist]) -> List<Area> {
 view Names(patch: Patch, emphasis: Emphasis) {
   top = patch.top else return
 
-  <text class="names {emphasis.name}" transform={moved_to(top)} y="{patch.names_drop()}em">
+  <text
+    class="names {emphasis.name}"
+    style.--largest="{name_size}px"
+    transform={moved_to(top)}
+    y="{patch.names_drop()}em"
+  >
     for i, tourist in patch.tourists key i {
       if i > 0 { " and " }
       <tspan class={tourist.name}>{tourist.title}</tspan>
